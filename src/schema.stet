@@ -1,0 +1,25 @@
+// The definitions that an administrator writes.
+import json { Json }
+
+pub type Name = Text
+  where is_name(it),
+    "must be 1 to 64 lower-case letters, digits or underscores, and begin with a letter"
+
+fn is_name(text: Str) -> Bool {
+  1 <= text.size <= 64
+    and text[0] is 'a'..='z'
+    and text.bytes.all(byte => byte is 'a'..='z' | '0'..='9' | '_')
+}
+
+pub type Kind = text | number | boolean | date
+
+pub data Field { kind: Kind, required: Bool = false, unique: Bool = false }
+pub Field is Json
+
+pub type Fields = Map<Name, Field> where it.size <= 100, "can have at most 100 fields"
+
+pub data RecordType { fields: Fields }
+pub RecordType is Json
+
+expect is_name("line_2") and is_name("a".repeat(64))
+expect not ["", "2nd", "Name", "a b", "é", "a".repeat(65)].any(text => is_name(text))

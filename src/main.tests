@@ -1,4 +1,5 @@
 // These tests run the real server on a simulated network, disk and clock.
+import json
 import server/scenarios { Reply, TestClient, anonymous, as_user, kill, start }
 
 fn with_server(scenario: fn()) {
@@ -9,6 +10,53 @@ fn log_in(name: Str) -> TestClient {
   as_user(name)
     .with_login(anonymous().post("/login", "name={name}&password={name}+password", :form))
 }
+
+fn add_editor(admin: TestClient, name: Str) -> Reply {
+  admin.post(
+    "/members",
+    json.object().put("name", name).put("password", "{name} password").finish(),
+  )
+}
+
+fn new_editor(admin: TestClient, name: Str) -> TestClient {
+  expect add_editor(admin, name).status() == 201
+  log_in(name)
+}
+
+// ## Accounts
+
+test "an editor reads definitions, but can't change them or the accounts" with scenarios {
+  with_server(() => {
+    ann = new_editor(log_in("admin"), "ann")
+    expect ann.get("/definitions").status() == 200
+    expect ann.put("/types/tag", `{"fields":{}}`).status() == 403
+    expect add_editor(ann, "bo").status() == 403
+  })
+}
+
+test "a removed editor is shut out, and the administrator can't be removed" with scenarios {
+  with_server(() => {
+    admin = log_in("admin")
+    ann = new_editor(admin, "ann")
+    listed = admin.get("/members")
+    expect admin.delete("/members/{listed.text_at("members.0.id")}").status() == 403
+    expect admin.delete("/members/{listed.text_at("members.1.id")}").status() == 204
+    expect ann.get("/definitions").status() == 401
+  })
+}
+
+test "an editor replaces the password that they were given" with scenarios {
+  with_server(() => {
+    ann = new_editor(log_in("admin"), "ann")
+    expect ann.post("/password", `{"old_password":"ann password","password":"only ann knows"}`)
+        .status()
+      == 200
+    expect anonymous().post("/login", `{"name":"ann","password":"ann password"}`).status() == 401
+    expect anonymous().post("/login", `{"name":"ann","password":"only ann knows"}`).status() == 200
+  })
+}
+
+// ## Definitions
 
 test "a type is defined, replaced, and kept through a crash" with scenarios {
   with_server(() => {

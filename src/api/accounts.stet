@@ -1,14 +1,22 @@
-// Logging in and out.
-import server/http { Anyone, NoLimit, Request, Response, SignedIn }
-import server/members
+// Logging in and out, and the editors' accounts. Nobody signs up: an administrator adds them.
+import json { Json }
+import server/account
+import server/http { Anyone, NoLimit, Request, Response, SignedIn, Staff }
+import server/members { Member }
 import server/verbs { Verbs }
 import /src/state { database }
 
 pub fn add_routes(edit router: http.Router<Text>) {
   router.write("POST /logout", log_out)
+  router.read("GET /members", list_members)
+  router.write("DELETE /members/:id", remove_editor)
 
   // These hash a password, so they get a longer time limit.
-  router.with(members.slow, group => { group.write("POST /login", log_in) })
+  router.with(members.slow, group => {
+    group.write("POST /login", log_in)
+    group.write("POST /password", change_password)
+    group.write("POST /members", add_editor)
+  })
 }
 
 // server/members slows down password guessing by itself.
@@ -18,4 +26,36 @@ fn log_in(_: Anyone<NoLimit>, request: Request) -> Response {
 
 fn log_out(caller: SignedIn<Text>, request: Request) -> Response {
   members.log_out(request, caller, database)
+}
+
+data NewPassword is Json { old_password: account.Password, password: account.Password }
+
+fn change_password(caller: SignedIn<Text>, request: Request, form: NewPassword) -> Response {
+  members.new_password(request, caller, form.old_password, form.password, database, (_, member) => {
+    http.json_of(200, member)
+  })
+}
+
+data MemberList is Json { members: List<Member> }
+
+fn list_members(_: Staff<Text>) -> MemberList {
+  MemberList { members: database.members().list().items }
+}
+
+data NewEditor is Json { name: Text, password: Text }
+
+fn add_editor(caller: Staff<Text>, request: Request, editor: NewEditor) -> Response {
+  hash = members.hash_password(editor.password, database)
+  database.write(request, caller, (_, tx) => {
+    member = members.add_account(edit tx, editor.name, hash, database)
+    http.json_of(201, Member { id: member.id, name: member.name, role: member.role })
+  })
+}
+
+// Records belong to the company, so an editor's work stays when they go.
+fn remove_editor(caller: Staff<Text>, request: Request, id: Str) -> Response {
+  database.write(request, caller, (_, tx) => {
+    members.remove_account(edit tx, id, members.as_staff(caller), database)
+    http.empty(204)
+  })
 }

@@ -11,11 +11,14 @@ import server/members
 import server/saved_state
 import ./api/accounts
 import ./api/definitions
+import ./api/records
+import ./problems
 import ./state { admin_role, database }
 
 fn add_routes(edit router: http.Router<Text>) {
   accounts.add_routes(edit router)
   definitions.add_routes(edit router)
+  records.add_routes(edit router)
   router.health("/healthz", () => true)
 }
 
@@ -23,7 +26,7 @@ fn sign_in(request: http.SignInRequest) -> auth.SignIn<Text> {
   members.identify_caller(request, database.members())
 }
 
-fn main() {
+pub fn main() {
   system.private_file_modes()  // so that this machine's other users can't read what it saves
   host = settings.host("HOST") else "127.0.0.1"
   port = settings.port("PORT") else 8080
@@ -43,7 +46,7 @@ fn main() {
         port,
         http_config,
         sign_in,
-        http.coded_errors,
+        problems.error_response,
         add_routes,
         store: database.upkeep(),
       )

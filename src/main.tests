@@ -1,27 +1,6 @@
 // These tests run the real server on a simulated network, disk and clock.
-import json
-import server/scenarios { Reply, TestClient, anonymous, as_user, kill, start }
-
-fn with_server(scenario: fn()) {
-  scenarios.run(main, settings: ["ADMIN_NAME=admin", "ADMIN_PASSWORD=admin password"], scenario)
-}
-
-fn log_in(name: Str) -> TestClient {
-  as_user(name)
-    .with_login(anonymous().post("/login", "name={name}&password={name}+password", :form))
-}
-
-fn add_editor(admin: TestClient, name: Str) -> Reply {
-  admin.post(
-    "/members",
-    json.object().put("name", name).put("password", "{name} password").finish(),
-  )
-}
-
-fn new_editor(admin: TestClient, name: Str) -> TestClient {
-  expect add_editor(admin, name).status() == 201
-  log_in(name)
-}
+import server/scenarios { anonymous, kill, start }
+import ./scenes { add_editor, log_in, new_editor, with_server }
 
 // ## Accounts
 

@@ -1,5 +1,6 @@
 // The definitions that an administrator writes.
 import json { Json }
+import ./values { Kind }
 
 pub type Name = Text
   where is_name(it),
@@ -10,8 +11,6 @@ fn is_name(text: Str) -> Bool {
     and text[0] is 'a'..='z'
     and text.bytes.all(byte => byte is 'a'..='z' | '0'..='9' | '_')
 }
-
-pub type Kind = text | number | boolean | date
 
 pub data Field { kind: Kind, required: Bool = false, unique: Bool = false }
 pub Field is Json

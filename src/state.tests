@@ -1,9 +1,22 @@
 // These tests break each rule in `State.rules` on purpose. The routes never do, so nothing else
 // would notice if a rule were weakened or removed.
 
+import ./schema { Field }
+
+fn tag(word: Str) -> Record {
+  Record { type_name: "tag", values: Map.of_pairs([("word", :text(word))]) }
+}
+
+fn sample() -> State {
+  var state = State {}
+  state.types.put("tag", RecordType { fields: Map.of_pairs([("word", Field { kind: :text })]) })
+  for word in ["a", "b"] { state.records.put(word, tag(word)) }
+  state
+}
+
 // Returns the name of the rule that this edit breaks, if there is one.
 fn broken_rule(role: Int, make_edit: fn(edit State)) -> Text? {
-  before = State {}
+  before = sample()
   var after = copy before, tx = saved_state.fake_tx("ann", Moment.epoch(), role)
   make_edit(edit after)
   saved_state.run_rules(before, after, edit tx)
@@ -13,7 +26,18 @@ fn broken_rule(role: Int, make_edit: fn(edit State)) -> Text? {
 
 test "only an administrator changes definitions" {
   empty = RecordType { fields: Map() }
-  expect broken_rule(admin_role, state => state.types.put("tag", empty)) is none
-  expect broken_rule(0, state => state.types.put("tag", empty))
+  expect broken_rule(admin_role, state => state.types.put("note", empty)) is none
+  expect broken_rule(0, state => state.types.put("note", empty))
     == "only an administrator changes definitions"
+}
+
+test "live records fit their types" {
+  rule = "live records fit their types"
+  expect broken_rule(0, state => state.records.put("c", tag("c"))) is none
+  expect broken_rule(
+    0,
+    state => _ = state.records.update("a", a => a.values["word"] = :boolean(true)),
+  ) == rule
+  expect broken_rule(admin_role, state => state.types.put("tag", RecordType { fields: Map() }))
+    == rule
 }

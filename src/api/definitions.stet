@@ -2,6 +2,7 @@
 import json { Json }
 import server/http { Request, Response, SignedIn, Staff }
 import server/verbs { Verbs }
+import /src/definitions
 import /src/schema { Name, RecordType }
 import /src/state { database }
 
@@ -21,7 +22,7 @@ fn show_definitions(_: SignedIn<Text>, request: Request) -> Definitions {
 fn put_type(caller: Staff<Text>, request: Request, name: Name, definition: RecordType) -> Response {
   database.write(request, caller, (state, _) => {
     is_new = not state.types.has(name)
-    state.types.put(name, definition)
+    definitions.put_type(edit state, name, definition)
     http.json_of(if is_new { 201 } else { 200 }, definition)
   })
 }

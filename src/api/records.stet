@@ -1,0 +1,61 @@
+// The routes that create, read and edit live records.
+import error
+import json { Json }
+import server/http { Request, Response, SignedIn }
+import server/verbs { Verbs }
+import /src/records { Changes }
+import /src/state { Record, State, database }
+import ./paging { Wanted }
+
+pub fn add_routes(edit router: http.Router<Text>) {
+  router.write("POST /types/:name/records", create)
+  router.read("GET /types/:name/records", list)
+  router.read("GET /records/:id", show)
+  router.write("PATCH /records/:id", change)
+}
+
+data RecordView { id: Text, type_name: Text, values: Map<Text, json.Tree> }
+RecordView is Json { type_name as "type" }
+
+// Values are shown in the order of their fields.
+fn view(state: State, id: Str, record: Record) -> RecordView {
+  var values = Map<Text, json.Tree>()
+  for name, _ in state.type_of(record).fields {
+    if record.values.get(name) is some(value) { values[name] = value.to_json() }
+  }
+
+  RecordView { id, type_name: record.type_name, values }
+}
+
+fn find(state: State, id: Str) -> RecordView { view(state, id, error.found(state.records.get(id))) }
+
+fn create(caller: SignedIn<Text>, request: Request, name: Str, changes: Changes) -> Response {
+  database.write(request, caller, (state, tx) => {
+    id = tx.new_id()
+    records.create(edit state, id, name, changes)
+    http.json_of(201, find(state, id))
+  })
+}
+
+data RecordPage { records: List<RecordView>, next: Text? }
+RecordPage is Json { writes_null = true }
+
+fn list(_: SignedIn<Text>, request: Request, name: Str, wanted: Wanted) -> RecordPage {
+  database.read(request, state => {
+    if not state.types.has(name) { fail error.not_found() }
+    rows = state.records.all_with_key(it => it.type_name, name)
+    page = rows.page(wanted.from, wanted.limit, (id, record) => view(state, id, record))
+    RecordPage { records: page.items, next: page.next }
+  })
+}
+
+fn show(_: SignedIn<Text>, request: Request, id: Str) -> RecordView {
+  database.read(request, state => find(state, id))
+}
+
+fn change(caller: SignedIn<Text>, request: Request, id: Str, changes: Changes) -> Response {
+  database.write(request, caller, (state, _) => {
+    records.change(edit state, id, changes)
+    http.json_of(200, find(state, id))
+  })
+}

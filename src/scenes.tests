@@ -1,0 +1,48 @@
+// Helpers for the tests that run the real server on a simulated network, disk and clock.
+import json
+import server/scenarios { Reply, TestClient, anonymous, as_user }
+import ./main
+
+pub fn with_server(scenario: fn()) {
+  scenarios.run(
+    main.main,
+    settings: ["ADMIN_NAME=admin", "ADMIN_PASSWORD=admin password"],
+    scenario,
+  )
+}
+
+pub fn log_in(name: Str) -> TestClient {
+  as_user(name)
+    .with_login(anonymous().post("/login", "name={name}&password={name}+password", :form))
+}
+
+pub fn add_editor(admin: TestClient, name: Str) -> Reply {
+  admin.post(
+    "/members",
+    json.object().put("name", name).put("password", "{name} password").finish(),
+  )
+}
+
+pub fn new_editor(admin: TestClient, name: Str) -> TestClient {
+  expect add_editor(admin, name).status() == 201
+  log_in(name)
+}
+
+pub fn put_type(admin: TestClient, name: Str, fields: Str) -> Reply {
+  admin.put("/types/{name}", "\{\"fields\":{fields}}")
+}
+
+pub fn post_record(client: TestClient, type_name: Str, values: Str) -> Reply {
+  client.post("/types/{type_name}/records", "\{\"values\":{values}}")
+}
+
+pub fn set_values(client: TestClient, id: Str, values: Str) -> Reply {
+  client.patch("/records/{id}", "\{\"values\":{values}}")
+}
+
+// Sums up a refusal, as in "422 missing_value".
+pub fn refusal(reply: Reply) -> Text {
+  var words: List<Text> = ["{reply.status()}"]
+  for at in 0..reply.int_at("problems.size") { words.push(reply.text_at("problems.{at}.problem")) }
+  words.join(" ")
+}

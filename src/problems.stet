@@ -3,9 +3,10 @@ import error
 import json { Json }
 import server/http { Request, Response }
 
-pub type Fault = unknown_field | invalid_value | missing_value
+pub type Fault = unknown_field | invalid_value | missing_value | value_taken
 
-pub data Problem { problem: Fault, record: Text, field: Text? = none }
+// `other` is the record that `record` clashes with.
+pub data Problem { problem: Fault, record: Text, field: Text? = none, other: Text? = none }
 pub Problem is Json
 
 // A reply lists no more than this, so a search for problems may stop here.

@@ -10,10 +10,14 @@ pub const admin_role = 1
 
 pub data Record { type_name: Text, values: Map<Name, Value> }
 
-pub data RecordIndexes { type_name: store.Index<Text> }
+// `value` has every value, by type and field, since a field can be made unique at any time.
+pub data RecordIndexes { type_name: store.Index<Text>, value: store.Index<(Text, Text, [u8; 32])> }
 
 pub RecordIndexes is store.Indexes<Text, Record> {
-  fn add_keys(edit self, _id: Text, record: Record) { @type_name.add(record.type_name) }
+  fn add_keys(edit self, _id: Text, record: Record) {
+    @type_name.add(record.type_name)
+    for field, value in record.values { @value.add((record.type_name, field, value.digest())) }
+  }
 }
 
 pub type State {

@@ -9,7 +9,10 @@ fn tag(word: Str) -> Record {
 
 fn sample() -> State {
   var state = State {}
-  state.types.put("tag", RecordType { fields: Map.of_pairs([("word", Field { kind: :text })]) })
+  state.types.put("tag", RecordType {
+    fields: Map.of_pairs([("word", Field { kind: :text, unique: true })]),
+  })
+
   for word in ["a", "b"] { state.records.put(word, tag(word)) }
   state
 }
@@ -34,6 +37,7 @@ test "only an administrator changes definitions" {
 test "live records fit their types" {
   rule = "live records fit their types"
   expect broken_rule(0, state => state.records.put("c", tag("c"))) is none
+  expect broken_rule(0, state => state.records.put("c", tag("a"))) == rule
   expect broken_rule(
     0,
     state => _ = state.records.update("a", a => a.values["word"] = :boolean(true)),

@@ -1,5 +1,6 @@
 // What a record's field can hold.
 import json
+import sha256
 import time
 
 pub type Kind = text | number | boolean | date
@@ -42,3 +43,6 @@ pub fn Value.to_json(self) -> json.Tree {
     :date(date) => :text("{date}")
   }
 }
+
+// Stands for the value in an index, so that a long text isn't kept twice.
+pub fn Value.digest(self) -> [u8; 32] { sha256.sha256(@to_json().json()) }

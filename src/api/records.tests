@@ -1,3 +1,4 @@
+import tasks
 import server/scenarios { TestClient }
 import /src/scenes { log_in, new_editor, post_record, put_type, refusal, set_values, with_server }
 
@@ -58,5 +59,47 @@ test "a type can only change in ways that its records fit" {
     expect refusal(put_type(admin, "invoice", needs_paid)) == "409 missing_value"
     expect put_type(admin, "invoice", `{"code":{"kind":"text"},"paid":{"kind":"boolean"}}`).status()
       == 200
+  })
+}
+
+// ## Unique values
+
+const unique_fields =
+  `{"code":{"kind":"text","unique":true},"total":{"kind":"number","unique":true}}`
+
+test "a unique value has one holder, until that record lets it go" {
+  with_invoices((admin, ann) => {
+    expect put_type(admin, "invoice", unique_fields).status() == 200
+    first = post_record(ann, "invoice", `{"code":"A1","total":1.5}`).text_at("id")
+    clash = post_record(ann, "invoice", `{"total":1.50}`)
+    expect refusal(clash) == "422 value_taken" and clash.text_at("problems.0.other") == first
+
+    // Empty fields don't clash, and nor does a record with itself or with another type's.
+    for _ in 0..2 { expect post_record(ann, "invoice", `{}`).status() == 201 }
+    expect set_values(ann, first, `{"code":"A1","total":2}`).status() == 200
+    expect put_type(admin, "quote", unique_fields).status() == 201
+    expect post_record(ann, "quote", `{"code":"A1"}`).status() == 201
+
+    expect post_record(ann, "invoice", `{"total":1.50}`).status() == 201
+  })
+}
+
+test "a field can't be made unique while two records share a value" {
+  with_invoices((admin, ann) => {
+    ids = [0, 1].map(_ => post_record(ann, "invoice", `{"code":"A1"}`).text_at("id"))
+    expect refusal(put_type(admin, "invoice", unique_fields)) == "409 value_taken value_taken"
+    expect set_values(ann, ids[1], `{"code":"A2"}`).status() == 200
+    expect put_type(admin, "invoice", unique_fields).status() == 200
+  })
+}
+
+test "when three requests want the same unique value, one gets it" {
+  with_invoices((admin, ann) => {
+    expect put_type(admin, "invoice", unique_fields).status() == 200
+    statuses = simulate(
+      only: [],
+      () => tasks.map_index(3, _ => post_record(ann, "invoice", `{"code":"A1"}`).status()),
+    )
+    expect statuses.sorted() == [201, 422, 422]
   })
 }

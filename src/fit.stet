@@ -1,11 +1,16 @@
 // Whether live records fit their definitions. A change makes its edits and then asks here, so that
 // editing a record and changing a definition are judged in the same way.
-import ./problems { Problem, max_listed }
-import ./schema { RecordType }
-import ./state { Record, State }
+import ./problems { Fault, Problem, max_listed }
+import ./schema { LinkType, RecordType }
+import ./state { Link, Record, State }
 
 pub fn record_problems(state: State, id: Str, record: Record) -> List<Problem> {
-  value_problems(state, state.type_of(record), id, record)
+  var found = value_problems(state, state.type_of(record), id, record)
+  for name in state.link_types.all_with_key(it => it.from, record.type_name).keys() {
+    if count_problem(state, id, name) is some(problem) { found.push(problem) }
+  }
+
+  found
 }
 
 // Checks every live record of a type, as when its definition changes.
@@ -41,4 +46,52 @@ fn value_problems(state: State, definition: RecordType, id: Str, record: Record)
   }
 
   found
+}
+
+// Checks every live record that could use a link type, as when its definition changes.
+pub fn link_type_problems(state: State, name: Str, definition: LinkType) -> List<Problem> {
+  var found = List<Problem>()
+  for id in state.records.all_with_key(it => it.type_name, definition.from).keys() {
+    if count_problem(state, id, name) is some(problem) { found.push(problem) }
+    found += link_problems(state, state.links.all_with_key(it => it.source, (id, name)).keys())
+    if found.size >= max_listed { break }
+  }
+
+  found
+}
+
+// Checks how many targets one source has.
+pub fn count_problem(state: State, source: Str, name: Str) -> Problem? {
+  definition = state.link_types.get(name)
+    else return Problem { problem: :unknown_link, record: source, link: name }
+  count = state.links.count_by(it => it.source, (source, name))
+  if count < definition.min_targets {
+    Problem { problem: :too_few_targets, record: source, link: name }
+  } else if definition.max_targets is some(most) and count > most {
+    Problem { problem: :too_many_targets, record: source, link: name }
+  } else {
+    none
+  }
+}
+
+pub fn link_problems(state: State, links: [Link]) -> List<Problem> {
+  links.filter_map(link => link_problem(state, link))
+}
+
+// Checks the ends of a link that's in the state, and how many sources share its target.
+pub fn link_problem(state: State, link: Link) -> Problem? {
+  definition = state.link_types.get(link.name) else return about(link, :unknown_link)
+  source_type = state.type_name(link.source) else return about(link, :missing_record)
+  target_type = state.type_name(link.target) else return about(link, :missing_record)
+  if source_type != definition.from or target_type != definition.to {
+    return about(link, :wrong_type)
+  }
+
+  most = try definition.max_sources
+  count = state.links.count_by(it => it.target, (link.target, link.name))
+  if count > most { about(link, :too_many_sources) } else { none }
+}
+
+pub fn about(link: Link, fault: Fault) -> Problem {
+  Problem { problem: fault, record: link.source, link: link.name, other: link.target }
 }

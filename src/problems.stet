@@ -3,10 +3,27 @@ import error
 import json { Json }
 import server/http { Request, Response }
 
-pub type Fault = unknown_field | invalid_value | missing_value | value_taken
+pub type Fault =
+  | unknown_field
+  | invalid_value
+  | missing_value
+  | value_taken
+  | unknown_link
+  | missing_record
+  | wrong_type
+  | too_few_targets
+  | too_many_targets
+  | too_many_sources
 
-// `other` is the record that `record` clashes with.
-pub data Problem { problem: Fault, record: Text, field: Text? = none, other: Text? = none }
+// `other` is the record that `record` points at, or that holds its value.
+pub data Problem {
+  problem: Fault,
+  record: Text,
+  field: Text? = none,
+  link: Text? = none,
+  other: Text? = none,
+}
+
 pub Problem is Json
 
 // A reply lists no more than this, so a search for problems may stop here.

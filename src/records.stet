@@ -2,13 +2,17 @@
 import error
 import json { Json }
 import ./fit
-import ./problems { Problem, refuse_if_any }
+import ./problems { Problem, Refusal, refuse_if_any }
 import ./schema { Name }
-import ./state { Record, State }
+import ./state { Link, Record, State }
 import ./values { read_value }
 
-// A field that's left out stays as it is, and null empties it.
-pub data Changes { values: Map<Name, json.Tree> = Map() }
+// Ids are this long, so anything longer can't be a record's.
+pub type Id = Text where it.size <= 32, "isn't a record's id"
+
+// A field or a link that's left out stays as it is. A null empties a field, and a list of ids
+// replaces a link's targets.
+pub data Changes { values: Map<Name, json.Tree> = Map(), links: Map<Name, List<Id>> = Map() }
 pub Changes is Json
 
 pub fn create(edit state: State, id: Str, type_name: Str, changes: Changes) {
@@ -21,7 +25,26 @@ pub fn change(edit state: State, id: Str, changes: Changes) {
   var record = error.found(state.records.get(id))
   set_values(edit record, id, state.type_of(record), changes.values)
   state.records.put(id, record)
-  refuse_if_any(fit.record_problems(state, id, record), :invalid_record)
+  for name, targets in changes.links {
+    if state.link_types.get(name)?.from != record.type_name {
+      fail Refusal.invalid_record.because([
+        Problem { problem: :unknown_link, record: id, link: name },
+      ])
+    }
+
+    set_targets(edit state, id, name, targets)
+  }
+
+  found = fit.record_problems(state, id, record) + fit.link_problems(state, state.links_from(id))
+  refuse_if_any(found, :invalid_record)
+}
+
+fn set_targets(edit state: State, source: Str, name: Str, targets: [Id]) {
+  for link in state.links.all_with_key(it => it.source, (source, name)).keys() {
+    state.links.remove(link)
+  }
+
+  for target in targets { state.links.put(Link { source, name, target }, ()) }
 }
 
 fn set_values(

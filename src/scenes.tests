@@ -46,3 +46,27 @@ pub fn refusal(reply: Reply) -> Text {
   for at in 0..reply.int_at("problems.size") { words.push(reply.text_at("problems.{at}.problem")) }
   words.join(" ")
 }
+
+// `rest` is any more of the definition's JSON, such as `"max_targets":1`.
+pub fn put_link(
+  admin: TestClient,
+  name: Str,
+  from: Str,
+  to: Str,
+  on_delete: Str,
+  rest: Str = "",
+) -> Reply {
+  more = if rest.is_empty() { "" } else { ",{rest}" }
+  admin.put(
+    "/links/{name}",
+    "\{\"from\":\"{from}\",\"to\":\"{to}\",\"on_delete\":\"{on_delete}\"{more}}",
+  )
+}
+
+pub fn links_body(name: Str, targets: [Text]) -> Text {
+  json.object().object("links", json.object().put(name, targets)).finish()
+}
+
+pub fn set_targets(client: TestClient, id: Str, name: Str, targets: [Text]) -> Reply {
+  client.patch("/records/{id}", links_body(name, targets))
+}

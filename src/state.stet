@@ -1,8 +1,9 @@
 // The stored data, and the rules that every change to it has to pass.
+import json { Json }
 import server/saved_state { Tx }
 import server/store
 import ./fit
-import ./schema { Name, RecordType }
+import ./schema { LinkType, Name, RecordType }
 import ./values { Value }
 
 // Every other member is an editor.
@@ -20,15 +21,51 @@ pub RecordIndexes is store.Indexes<Text, Record> {
   }
 }
 
+pub data LinkTypeIndexes { from: store.Index<Text> }
+
+pub LinkTypeIndexes is store.Indexes<Text, LinkType> {
+  fn add_keys(edit self, _name: Text, definition: LinkType) { @from.add(definition.from) }
+}
+
+// One record pointing at another. `name` is the link type's.
+pub data Link { source: Text, name: Text, target: Text }
+pub Link is Ordered
+pub Link is Json { name as "link" }
+
+// Each end of a link, followed by the link's name.
+pub data LinkIndexes { source: store.Index<(Text, Text)>, target: store.Index<(Text, Text)> }
+
+pub LinkIndexes is store.Indexes<Link, ()> {
+  fn add_keys(edit self, link: Link, _row: ()) {
+    @source.add((link.source, link.name))
+    @target.add((link.target, link.name))
+  }
+}
+
 pub type State {
   pub types: store.Table<Text, RecordType> = store.Table(),
+  pub link_types: store.Table<Text, LinkType, store.InMemory, LinkTypeIndexes> = store.Table(),
   pub records: store.Table<Text, Record, store.InMemory, RecordIndexes> = store.Table(),
+  pub links: store.Table<Link, (), store.InMemory, LinkIndexes> = store.Table(),
 }
 
 pub State is store.Tables
 
 pub fn State.type_of(self, record: Record) -> RecordType {
   @types.get(record.type_name) else panic("a type isn't removed while it has records")
+}
+
+// Returns none unless the record is live.
+pub fn State.type_name(self, id: Str) -> Text? {
+  @records.read(id, record => copy record.type_name)
+}
+
+pub fn State.links_from(self, source: Str) -> List<Link> {
+  @links.all_by(it => it.source).under(source).keys()
+}
+
+pub fn State.links_to(self, target: Str) -> List<Link> {
+  @links.all_by(it => it.target).under(target).keys()
 }
 
 pub const database = saved_state.Database<State>.new()
@@ -39,9 +76,10 @@ pub State is saved_state.Stored {
   // Routes refuse a bad request with their own reply. These are for the day that one forgets to.
   fn rules(before: State, after: State, edit tx: Tx) {
     // A new table won't compile until it's listed here.
-    State { types, records } = after
+    State { types, link_types, records, links } = after
 
     same_definitions = types.all_changes(before.types, (_, _, _) => false)
+      and link_types.all_changes(before.link_types, (_, _, _) => false)
     tx.guard_rule(
       "only an administrator changes definitions",
       tx.role >= admin_role or same_definitions,
@@ -56,5 +94,27 @@ pub State is saved_state.Stored {
     })
 
     tx.guard_rule("live records fit their types", records_fit and types_fit)
+
+    new_links_have_ends = links.all_changes(before.links, (link, _, now) => {
+      now is none or (records.has(link.source) and records.has(link.target))
+    })
+
+    no_links_left = records.all_changes(before.records, (id, _, now) => {
+      now is not none or (after.links_from(id).is_empty() and after.links_to(id).is_empty())
+    })
+
+    tx.guard_rule("no live record points at a missing one", new_links_have_ends and no_links_left)
+
+    links_fit = links.all_changes(before.links, (link, _, now) => {
+      (now is none or fit.link_problem(after, link) is none)
+        and (not records.has(link.source)
+          or fit.count_problem(after, link.source, link.name) is none)
+    })
+
+    link_types_fit = link_types.all_changes(before.link_types, (name, _, now) => {
+      now is not some(definition) or fit.link_type_problems(after, name, definition).is_empty()
+    })
+
+    tx.guard_rule("live links fit their link types", links_fit and link_types_fit)
   }
 }

@@ -7,6 +7,8 @@ fn tag(word: Str) -> Record {
   Record { type_name: "tag", values: Map.of_pairs([("word", :text(word))]) }
 }
 
+fn parent(source: Str, target: Str) -> Link { Link { source, name: "parent", target } }
+
 fn sample() -> State {
   var state = State {}
   state.types.put("tag", RecordType {
@@ -14,6 +16,14 @@ fn sample() -> State {
   })
 
   for word in ["a", "b"] { state.records.put(word, tag(word)) }
+  state.link_types.put("parent", LinkType {
+    from: "tag",
+    to: "tag",
+    on_delete: :block,
+    max_targets: 1,
+  })
+
+  state.links.put(parent("a", "b"), ())
   state
 }
 
@@ -44,4 +54,18 @@ test "live records fit their types" {
   ) == rule
   expect broken_rule(admin_role, state => state.types.put("tag", RecordType { fields: Map() }))
     == rule
+}
+
+test "no live record points at a missing one" {
+  rule = "no live record points at a missing one"
+  expect broken_rule(0, state => state.links.put(parent("b", "a"), ())) is none
+  expect broken_rule(0, state => state.links.put(parent("b", "c"), ())) == rule
+  expect broken_rule(0, state => state.records.remove(each("a", "b"))) == rule
+}
+
+test "live links fit their link types" {
+  rule = "live links fit their link types"
+  expect broken_rule(0, state => state.links.put(parent("a", "a"), ())) == rule
+  needed = LinkType { from: "tag", to: "tag", on_delete: :block, min_targets: 1 }
+  expect broken_rule(admin_role, state => state.link_types.put("parent", needed)) == rule
 }

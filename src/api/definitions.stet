@@ -1,9 +1,9 @@
-// The routes by which an administrator defines types, and everyone reads them.
+// The routes by which an administrator defines types and links, and everyone reads them.
 import json { Json }
 import server/http { Request, Response, SignedIn, Staff }
 import server/verbs { Verbs }
 import /src/definitions
-import /src/schema { Name, RecordType }
+import /src/schema { LinkType, Name, RecordType }
 import /src/state { database }
 
 pub fn add_routes(edit router: http.Router<Text>) {
@@ -11,18 +11,37 @@ pub fn add_routes(edit router: http.Router<Text>) {
 
   // allow(mass-assignment): a definition is exactly what the administrator sends
   router.write("PUT /types/:name", put_type)
+
+  // allow(mass-assignment): a definition is exactly what the administrator sends
+  router.write("PUT /links/:name", put_link_type)
 }
 
-data Definitions is Json { types: Map<Text, RecordType> }
+data Definitions is Json { types: Map<Text, RecordType>, links: Map<Text, LinkType> }
 
 fn show_definitions(_: SignedIn<Text>, request: Request) -> Definitions {
-  database.read(request, state => Definitions { types: state.types.all().to_map() })
+  database.read(request, state => Definitions {
+    types: state.types.all().to_map(),
+    links: state.link_types.all().to_map(),
+  })
 }
 
 fn put_type(caller: Staff<Text>, request: Request, name: Name, definition: RecordType) -> Response {
   database.write(request, caller, (state, _) => {
     is_new = not state.types.has(name)
     definitions.put_type(edit state, name, definition)
+    http.json_of(if is_new { 201 } else { 200 }, definition)
+  })
+}
+
+fn put_link_type(
+  caller: Staff<Text>,
+  request: Request,
+  name: Name,
+  definition: LinkType,
+) -> Response {
+  database.write(request, caller, (state, _) => {
+    is_new = not state.link_types.has(name)
+    definitions.put_link_type(edit state, name, definition)
     http.json_of(if is_new { 201 } else { 200 }, definition)
   })
 }

@@ -14,7 +14,13 @@ pub fn add_routes(edit router: http.Router<Text>) {
   router.write("PATCH /records/:id", change)
 }
 
-data RecordView { id: Text, type_name: Text, values: Map<Text, json.Tree> }
+data RecordView {
+  id: Text,
+  type_name: Text,
+  values: Map<Text, json.Tree>,
+  links: Map<Text, List<Text>>,
+}
+
 RecordView is Json { type_name as "type" }
 
 // Values are shown in the order of their fields.
@@ -24,7 +30,10 @@ fn view(state: State, id: Str, record: Record) -> RecordView {
     if record.values.get(name) is some(value) { values[name] = value.to_json() }
   }
 
-  RecordView { id, type_name: record.type_name, values }
+  var links = Map<Text, List<Text>>()
+  for link in state.links_from(id) { links.get_or_insert(link.name, []).push(link.target) }
+
+  RecordView { id, type_name: record.type_name, values, links }
 }
 
 fn find(state: State, id: Str) -> RecordView { view(state, id, error.found(state.records.get(id))) }

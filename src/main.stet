@@ -11,6 +11,7 @@ import server/members
 import server/saved_state
 import ./api/accounts
 import ./api/definitions
+import ./api/deleting
 import ./api/records
 import ./problems
 import ./state { admin_role, database }
@@ -19,6 +20,7 @@ fn add_routes(edit router: http.Router<Text>) {
   accounts.add_routes(edit router)
   definitions.add_routes(edit router)
   records.add_routes(edit router)
+  deleting.add_routes(edit router)
   router.health("/healthz", () => true)
 }
 

@@ -1,0 +1,40 @@
+// The routes that preview a deletion.
+import error
+import json { Json }
+import server/http { Request, SignedIn }
+import server/verbs { Verbs }
+import /src/deletion { Group }
+import /src/state { Link, State, database }
+import ./damage { Affected }
+
+pub fn add_routes(edit router: http.Router<Text>) {
+  router.read("GET /records/:id/deletion", preview)
+}
+
+// A record is in `cleared` or `blockers` once for each such link, which begins its chain.
+data Preview is Json {
+  can_delete: Bool,
+  fingerprint: Text,
+  deleted: List<Affected>,
+  cleared: List<Affected>,
+  blockers: List<Affected>,
+}
+
+fn preview(_: SignedIn<Text>, request: Request, id: Str) -> Preview {
+  database.read(request, state => {
+    if not state.records.has(id) { fail error.not_found() }
+    deletion.Plan { group, blockers } = deletion.plan(state, id)
+    Preview {
+      can_delete: blockers.is_empty(),
+      fingerprint: group.fingerprint(),
+      deleted: group.reasons.map((member, reason) => describe(state, group, member, reason.link)),
+      cleared: group.cleared.map(link => describe(state, group, link.source, link)),
+      blockers: blockers.map(link => describe(state, group, link.source, link)),
+    }
+  })
+}
+
+fn describe(state: State, group: Group, id: Str, reason: Link?) -> Affected {
+  record = state.records.get(id) else panic("a plan names only live records")
+  damage.affected(state, group, id, record, reason)
+}

@@ -52,3 +52,7 @@ pub fn Company.snapshot(self) -> List<Text> {
 }
 
 pub fn Company.preview(self, id: Str) -> Reply { @editor.get("/records/{id}/deletion") }
+
+pub fn Company.delete(self, id: Str) -> Reply { @editor.delete("/records/{id}") }
+
+pub fn Company.is_live(self, id: Str) -> Bool { @editor.get("/records/{id}").status() == 200 }

@@ -63,6 +63,9 @@ fn on_delete(state: State, link: Link) -> OnDelete {
     else panic("a link type isn't removed while it's in use")
 }
 
+// Every link that goes with the group, and comes back with it.
+pub fn Group.links(self) -> List<Link> { @own_links + @cleared }
+
 // Returns `first` and the links that lead on from it toward the root, up to `max_steps` in all.
 pub fn Group.chain(self, first: Link?, max_steps: Size) -> List<Link> {
   var steps = List<Link>(), next = first

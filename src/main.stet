@@ -13,6 +13,7 @@ import ./api/accounts
 import ./api/definitions
 import ./api/deleting
 import ./api/records
+import ./api/trash
 import ./problems
 import ./state { admin_role, database }
 
@@ -21,6 +22,7 @@ fn add_routes(edit router: http.Router<Text>) {
   definitions.add_routes(edit router)
   records.add_routes(edit router)
   deleting.add_routes(edit router)
+  trash.add_routes(edit router)
   router.health("/healthz", () => true)
 }
 

@@ -14,6 +14,7 @@ pub type Fault =
   | too_few_targets
   | too_many_targets
   | too_many_sources
+  | blocks
 
 // `other` is the record that `record` points at, or that holds its value.
 pub data Problem {
@@ -32,6 +33,7 @@ pub const max_listed = 100
 pub table Refusal    | status: u16 | message: Str {
   invalid_record     | 422         | "The record doesn't fit the definitions."
   records_do_not_fit | 409         | "Some records don't fit the new definition."
+  blocked            | 409         | "Some links block this deletion."
 }
 
 data Body is Json { error: Text, message: Text, problems: List<Problem> }

@@ -4,6 +4,7 @@ import server/saved_state { Tx }
 import server/store
 import ./fit
 import ./schema { LinkType, Name, RecordType }
+import ./trash { Entry }
 import ./values { Value }
 
 // Every other member is an editor.
@@ -42,11 +43,21 @@ pub LinkIndexes is store.Indexes<Link, ()> {
   }
 }
 
+pub data TrashIndexes { record: store.Index<Text> }
+
+pub TrashIndexes is store.Indexes<Text, Entry> {
+  fn add_keys(edit self, _id: Text, entry: Entry) {
+    for id, _ in entry.records { @record.add_unique(id) }
+  }
+}
+
+// `records` and `links` have only what's live.
 pub type State {
   pub types: store.Table<Text, RecordType> = store.Table(),
   pub link_types: store.Table<Text, LinkType, store.InMemory, LinkTypeIndexes> = store.Table(),
   pub records: store.Table<Text, Record, store.InMemory, RecordIndexes> = store.Table(),
   pub links: store.Table<Link, (), store.InMemory, LinkIndexes> = store.Table(),
+  pub trash: store.Table<Text, Entry, store.InMemory, TrashIndexes> = store.Table(),
 }
 
 pub State is store.Tables
@@ -68,6 +79,11 @@ pub fn State.links_to(self, target: Str) -> List<Link> {
   @links.all_by(it => it.target).under(target).keys()
 }
 
+// Returns the id of the entry that holds a deleted record.
+pub fn State.trash_entry_of(self, record_id: Str) -> Text? {
+  @trash.all_with_key(it => it.record, record_id).keys().first()
+}
+
 pub const database = saved_state.Database<State>.new()
 
 pub State is saved_state.Stored {
@@ -76,7 +92,7 @@ pub State is saved_state.Stored {
   // Routes refuse a bad request with their own reply. These are for the day that one forgets to.
   fn rules(before: State, after: State, edit tx: Tx) {
     // A new table won't compile until it's listed here.
-    State { types, link_types, records, links } = after
+    State { types, link_types, records, links, trash } = after
 
     same_definitions = types.all_changes(before.types, (_, _, _) => false)
       and link_types.all_changes(before.link_types, (_, _, _) => false)
@@ -116,5 +132,12 @@ pub State is saved_state.Stored {
     })
 
     tx.guard_rule("live links fit their link types", links_fit and link_types_fit)
+
+    went_to_trash = records.all_changes(before.records, (id, _, now) => {
+      now is not none or after.trash_entry_of(id) is not none
+    })
+
+    trash_is_kept = trash.all_old_rows(before.trash, _ => false)
+    tx.guard_rule("nothing that's deleted is lost", went_to_trash and trash_is_kept)
   }
 }

@@ -69,3 +69,12 @@ test "live links fit their link types" {
   needed = LinkType { from: "tag", to: "tag", on_delete: :block, min_targets: 1 }
   expect broken_rule(admin_role, state => state.link_types.put("parent", needed)) == rule
 }
+
+test "nothing that's deleted is lost" {
+  stamp = trash.Stamp { by: "ann", at: Moment.epoch() }
+  expect broken_rule(0, state => trash.delete(edit state, "a", none, "entry", stamp)) is none
+  expect broken_rule(0, state => {
+    state.links.remove(parent("a", "b"))
+    state.records.remove("a")
+  }) == "nothing that's deleted is lost"
+}

@@ -1,14 +1,17 @@
-// The routes that preview a deletion.
+// The routes that preview a deletion and carry it out.
 import error
 import json { Json }
-import server/http { Request, SignedIn }
+import server/http { Request, Response, SignedIn }
 import server/verbs { Verbs }
 import /src/deletion { Group }
 import /src/state { Link, State, database }
+import /src/trash { Stamp }
 import ./damage { Affected }
+import ./trash as trash_routes
 
 pub fn add_routes(edit router: http.Router<Text>) {
   router.read("GET /records/:id/deletion", preview)
+  router.write("DELETE /records/:id", delete)
 }
 
 // A record is in `cleared` or `blockers` once for each such link, which begins its chain.
@@ -37,4 +40,25 @@ fn preview(_: SignedIn<Text>, request: Request, id: Str) -> Preview {
 fn describe(state: State, group: Group, id: Str, reason: Link?) -> Affected {
   record = state.records.get(id) else panic("a plan names only live records")
   damage.affected(state, group, id, record, reason)
+}
+
+// An empty fingerprint is a wrong one, so that a client's slip can't turn the check off.
+data Confirmation { fingerprint: Text? }
+Confirmation is http.Query { null_is_none = false }
+
+fn delete(
+  caller: SignedIn<Text>,
+  request: Request,
+  id: Str,
+  confirmation: Confirmation,
+) -> Response {
+  database.write(request, caller, (state, tx) => {
+    entry_id = tx.new_id()
+    trash.delete(edit state, id, confirmation.fingerprint, entry_id, Stamp {
+      by: tx.user_id,
+      at: tx.now,
+    })
+
+    http.json_of(200, trash_routes.find_summary(state, entry_id))
+  })
 }

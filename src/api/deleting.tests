@@ -1,7 +1,7 @@
 import json
 import server/scenarios { Reply }
 import /src/company { Company, with_company }
-import /src/scenes { put_link, set_targets }
+import /src/scenes { put_link, refusal, set_targets, set_values }
 
 with scenarios
 
@@ -65,5 +65,66 @@ test "a long chain is cut, and goes on in another entry" {
     expect preview.int_at("deleted.9.chain.size") == 8
       and preview.json_at("deleted.9.chain_is_cut") == "true"
     expect preview.text_at("deleted.9.chain.7.target") == preview.text_at("deleted.1.id")
+  })
+}
+
+// ## Deleting
+
+test "a deletion sends its preview's group to the trash, and clears the links to it" {
+  with_company(company => {
+    preview = company.preview(company.acme)
+    deleted = company.delete("{company.acme}?fingerprint={preview.text_at("fingerprint")}")
+    expect deleted.int_at("deleted_count") == 3 and deleted.int_at("cleared_count") == 1
+    expect not [company.acme, company.roof, company.tiles].any(id => company.is_live(id))
+    expect company.editor.get("/records/{company.bo}").json_at("links") == `{}`
+
+    expect company.editor.get("/trash").json_at("entries.0") == deleted.body
+    entry = company.editor.get("/trash/{deleted.text_at("id")}")
+    expect entry.text_at("label") == "Acme"
+      and entry.json_at("deleted") == preview.json_at("deleted")
+    expect entry.json_at("cleared.0") == preview.json_at("cleared.0.chain.0")
+
+    // What's in the trash can't be deleted again, edited or pointed at.
+    expect company.delete(company.roof).status() == 404
+    expect set_values(company.editor, company.roof, `{}`).status() == 404
+    expect refusal(set_targets(company.editor, company.bo, "works_on", [company.roof]))
+      == "422 missing_record"
+  })
+}
+
+test "a blocked deletion changes nothing" {
+  with_company(company => {
+    invoice = company.add("invoice", "A1", "bills", [company.tiles])
+    before = company.snapshot()
+    blocked = company.delete(company.acme)
+    expect refusal(blocked) == "409 blocks" and blocked.text_at("problems.0.record") == invoice
+    expect company.snapshot() == before and company.editor.get("/trash").int_at("entries.size") == 0
+  })
+}
+
+test "a fingerprint stops a deletion that would do more or less than its preview" {
+  with_company(company => {
+    fingerprint = company.preview(company.acme).text_at("fingerprint")
+    match each(0..4) {
+      0 => _ = company.add("project", "Door", "client", [company.acme])
+      1 => _ = company.add("person", "Cy", "works_on", [company.tiles])
+      2 => _ = set_targets(company.editor, company.tiles, "part_of", [])
+      else => _ = put_link(company.admin, "part_of", "project", "project", "clear")
+    }
+
+    before = company.snapshot()
+    expect company.delete("{company.acme}?fingerprint={fingerprint}").text_at("error")
+      == "stale_preview"
+    expect company.delete("{company.acme}?fingerprint=").text_at("error") == "stale_preview"
+    expect company.snapshot() == before
+  })
+}
+
+test "a fingerprint outlasts changes that don't alter the damage" {
+  with_company(company => {
+    fingerprint = company.preview(company.acme).text_at("fingerprint")
+    _ = company.add("customer", "Bolt")
+    _ = set_values(company.editor, company.roof, `{"name":"New roof"}`)
+    expect company.delete("{company.acme}?fingerprint={fingerprint}").status() == 200
   })
 }

@@ -1,0 +1,75 @@
+// The routes that look in the trash.
+import error
+import format
+import json { Json }
+import server/http { Request, SignedIn }
+import server/verbs { Verbs }
+import /src/state { Link, State, database }
+import /src/trash { Entry }
+import ./damage { Affected }
+import ./paging { Wanted }
+
+pub fn add_routes(edit router: http.Router<Text>) {
+  router.read("GET /trash", list)
+  router.read("GET /trash/:id", show)
+}
+
+pub data Summary {
+  id: Text,
+  root: Text,
+  label: Text?,
+  deleted_by: Text,
+  deleted_at: Moment,
+  deleted_count: Int,
+  cleared_count: Int,
+}
+
+pub Summary is Json { writes_null = true }
+
+fn summary(state: State, id: Str, entry: Entry) -> Summary {
+  Summary {
+    id,
+    root: entry.group.root,
+    label: damage.label(state, entry.records[entry.group.root]),
+    deleted_by: entry.deleted.by,
+    deleted_at: entry.deleted.at,
+    deleted_count: entry.records.size,
+    cleared_count: entry.group.cleared.size,
+  }
+}
+
+pub fn find_summary(state: State, id: Str) -> Summary {
+  error.found(state.trash.read(id, entry => summary(state, id, entry)))
+}
+
+data TrashPage { entries: List<Summary>, next: Text? }
+TrashPage is Json { writes_null = true }
+
+fn list(_: SignedIn<Text>, request: Request, wanted: Wanted) -> TrashPage {
+  database.read(request, state => {
+    newest_first = state.trash.all().reversed()
+    page = newest_first.page(wanted.from, wanted.limit, (id, entry) => summary(state, id, entry))
+    TrashPage { entries: page.items, next: page.next }
+  })
+}
+
+data EntryView is Json {
+  summary: format.Flat<Summary>,
+  deleted: List<Affected>,
+  cleared: List<Link>,
+}
+
+fn show(_: SignedIn<Text>, request: Request, id: Str) -> EntryView {
+  database.read(request, state => {
+    entry = error.found(state.trash.get(id))
+    deleted = entry.group.reasons.map((member, reason) => {
+      damage.affected(state, entry.group, member, entry.records[member], reason.link)
+    })
+
+    EntryView {
+      summary: format.Flat(summary(state, id, entry)),
+      deleted,
+      cleared: entry.group.cleared,
+    }
+  })
+}

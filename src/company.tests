@@ -56,3 +56,8 @@ pub fn Company.preview(self, id: Str) -> Reply { @editor.get("/records/{id}/dele
 pub fn Company.delete(self, id: Str) -> Reply { @editor.delete("/records/{id}") }
 
 pub fn Company.is_live(self, id: Str) -> Bool { @editor.get("/records/{id}").status() == 200 }
+
+// Deletes a record, and returns the id of its entry in the trash.
+pub fn Company.trash(self, id: Str) -> Text { @delete(id).text_at("id") }
+
+pub fn Company.restore(self, entry: Str) -> Reply { @editor.post("/trash/{entry}/restore", "") }

@@ -81,8 +81,8 @@ pub fn link_problems(state: State, links: [Link]) -> List<Problem> {
 // Checks the ends of a link that's in the state, and how many sources share its target.
 pub fn link_problem(state: State, link: Link) -> Problem? {
   definition = state.link_types.get(link.name) else return about(link, :unknown_link)
-  source_type = state.type_name(link.source) else return about(link, :missing_record)
-  target_type = state.type_name(link.target) else return about(link, :missing_record)
+  source_type = state.type_name(link.source) else return missing(state, link, link.source)
+  target_type = state.type_name(link.target) else return missing(state, link, link.target)
   if source_type != definition.from or target_type != definition.to {
     return about(link, :wrong_type)
   }
@@ -90,6 +90,10 @@ pub fn link_problem(state: State, link: Link) -> Problem? {
   most = try definition.max_sources
   count = state.links.count_by(it => it.target, (link.target, link.name))
   if count > most { about(link, :too_many_sources) } else { none }
+}
+
+fn missing(state: State, link: Link, id: Str) -> Problem {
+  Problem { ..about(link, :missing_record), trash_entry: state.trash_entry_of(id) }
 }
 
 pub fn about(link: Link, fault: Fault) -> Problem {

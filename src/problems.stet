@@ -23,6 +23,7 @@ pub data Problem {
   field: Text? = none,
   link: Text? = none,
   other: Text? = none,
+  trash_entry: Text? = none,  // where a missing record is, if it can still be restored
 }
 
 pub Problem is Json
@@ -34,6 +35,7 @@ pub table Refusal    | status: u16 | message: Str {
   invalid_record     | 422         | "The record doesn't fit the definitions."
   records_do_not_fit | 409         | "Some records don't fit the new definition."
   blocked            | 409         | "Some links block this deletion."
+  cannot_restore     | 409         | "The group can't be put back as it was."
 }
 
 data Body is Json { error: Text, message: Text, problems: List<Problem> }

@@ -137,7 +137,10 @@ pub State is saved_state.Stored {
       now is not none or after.trash_entry_of(id) is not none
     })
 
-    trash_is_kept = trash.all_old_rows(before.trash, _ => false)
+    trash_is_kept = trash.all_old_rows(before.trash, entry => {
+      entry.records.all((id, record) => records.get(id) == record)
+    })
+
     tx.guard_rule("nothing that's deleted is lost", went_to_trash and trash_is_kept)
   }
 }

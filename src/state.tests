@@ -9,6 +9,8 @@ fn tag(word: Str) -> Record {
 
 fn parent(source: Str, target: Str) -> Link { Link { source, name: "parent", target } }
 
+const stamp = trash.Stamp { by: "ann", at: Moment.epoch() }
+
 fn sample() -> State {
   var state = State {}
   state.types.put("tag", RecordType {
@@ -24,6 +26,8 @@ fn sample() -> State {
   })
 
   state.links.put(parent("a", "b"), ())
+  state.records.put("old", tag("old"))
+  trash.delete(edit state, "old", none, "old entry", stamp)
   state
 }
 
@@ -71,10 +75,12 @@ test "live links fit their link types" {
 }
 
 test "nothing that's deleted is lost" {
-  stamp = trash.Stamp { by: "ann", at: Moment.epoch() }
+  rule = "nothing that's deleted is lost"
+  expect broken_rule(0, state => trash.restore(edit state, "old entry")) is none
+  expect broken_rule(0, state => state.trash.remove("old entry")) == rule
   expect broken_rule(0, state => trash.delete(edit state, "a", none, "entry", stamp)) is none
   expect broken_rule(0, state => {
     state.links.remove(parent("a", "b"))
     state.records.remove("a")
-  }) == "nothing that's deleted is lost"
+  }) == rule
 }

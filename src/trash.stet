@@ -1,8 +1,8 @@
-// Moving a group of records to the trash.
+// Moving a group of records to the trash, and back.
 import error
 import ./deletion { Group }
 import ./fit
-import ./problems { refuse_if_any }
+import ./problems { Problem, refuse_if_any }
 import ./state { Record, State }
 
 pub data Stamp { by: Text, at: Moment }
@@ -28,4 +28,29 @@ pub fn delete(edit state: State, root: Str, fingerprint: Text?, entry_id: Str, d
 
   for link in group.links() { state.links.remove(link) }
   state.trash.insert(entry_id, Entry { group, records, deleted })
+}
+
+// Puts everything back in a draft, and keeps the draft only if it all fits today's records and
+// definitions.
+pub fn restore(edit state: State, entry_id: Str) {
+  entry = error.found(state.trash.get(entry_id))
+  var draft = copy state
+  draft.trash.remove(entry_id)
+  for id, record in entry.records { draft.records.insert(id, record) }
+  for link in entry.group.links() { draft.links.put(link, ()) }
+
+  refuse_if_any(conflicts(draft, entry), :cannot_restore)
+  state = draft
+}
+
+fn conflicts(draft: State, entry: Entry) -> List<Problem> {
+  var found = fit.link_problems(draft, entry.group.links())
+  for id, record in entry.records { found += fit.record_problems(draft, id, record) }
+
+  // A record whose link was cleared may have been given other targets since.
+  for (source, name) in Set.of(entry.group.cleared.map(link => (link.source, link.name))) {
+    if fit.count_problem(draft, source, name) is some(problem) { found.push(problem) }
+  }
+
+  found
 }

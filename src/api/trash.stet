@@ -1,8 +1,8 @@
-// The routes that look in the trash.
+// The routes that look in the trash and restore from it.
 import error
 import format
 import json { Json }
-import server/http { Request, SignedIn }
+import server/http { Request, Response, SignedIn }
 import server/verbs { Verbs }
 import /src/state { Link, State, database }
 import /src/trash { Entry }
@@ -12,6 +12,7 @@ import ./paging { Wanted }
 pub fn add_routes(edit router: http.Router<Text>) {
   router.read("GET /trash", list)
   router.read("GET /trash/:id", show)
+  router.write("POST /trash/:id/restore", restore)
 }
 
 pub data Summary {
@@ -71,5 +72,13 @@ fn show(_: SignedIn<Text>, request: Request, id: Str) -> EntryView {
       deleted,
       cleared: entry.group.cleared,
     }
+  })
+}
+
+fn restore(caller: SignedIn<Text>, request: Request, id: Str) -> Response {
+  database.write(request, caller, (state, _) => {
+    restored = find_summary(state, id)
+    trash.restore(edit state, id)
+    http.json_of(200, restored)
   })
 }

@@ -15,6 +15,7 @@ pub type Fault =
   | too_many_targets
   | too_many_sources
   | blocks
+  | needed_for_restore
 
 // `other` is the record that `record` points at, or that holds its value.
 pub data Problem {
@@ -23,7 +24,7 @@ pub data Problem {
   field: Text? = none,
   link: Text? = none,
   other: Text? = none,
-  trash_entry: Text? = none,  // where a missing record is, if it can still be restored
+  trash_entry: Text? = none,  // the one that holds a missing record, or needs this one
 }
 
 pub Problem is Json
@@ -36,6 +37,7 @@ pub table Refusal    | status: u16 | message: Str {
   records_do_not_fit | 409         | "Some records don't fit the new definition."
   blocked            | 409         | "Some links block this deletion."
   cannot_restore     | 409         | "The group can't be put back as it was."
+  cannot_purge       | 409         | "Another entry in the trash can't be restored without this one."
 }
 
 data Body is Json { error: Text, message: Text, problems: List<Problem> }

@@ -43,11 +43,12 @@ pub LinkIndexes is store.Indexes<Link, ()> {
   }
 }
 
-pub data TrashIndexes { record: store.Index<Text> }
+pub data TrashIndexes { record: store.Index<Text>, needed_record: store.Index<Text> }
 
 pub TrashIndexes is store.Indexes<Text, Entry> {
   fn add_keys(edit self, _id: Text, entry: Entry) {
     for id, _ in entry.records { @record.add_unique(id) }
+    for id in entry.needed_records() { @needed_record.add(id) }
   }
 }
 
@@ -137,7 +138,7 @@ pub State is saved_state.Stored {
       now is not none or after.trash_entry_of(id) is not none
     })
 
-    trash_is_kept = trash.all_old_rows(before.trash, entry => {
+    trash_is_kept = tx.role >= admin_role or trash.all_old_rows(before.trash, entry => {
       entry.records.all((id, record) => records.get(id) == record)
     })
 

@@ -78,6 +78,7 @@ test "nothing that's deleted is lost" {
   rule = "nothing that's deleted is lost"
   expect broken_rule(0, state => trash.restore(edit state, "old entry")) is none
   expect broken_rule(0, state => state.trash.remove("old entry")) == rule
+  expect broken_rule(admin_role, state => trash.purge(edit state, "old entry")) is none
   expect broken_rule(0, state => trash.delete(edit state, "a", none, "entry", stamp)) is none
   expect broken_rule(0, state => {
     state.links.remove(parent("a", "b"))

@@ -1,4 +1,4 @@
-// Moving a group of records to the trash, and back.
+// Moving a group of records to the trash, and from there back or away for good.
 import error
 import ./deletion { Group }
 import ./fit
@@ -53,4 +53,25 @@ fn conflicts(draft: State, entry: Entry) -> List<Problem> {
   }
 
   found
+}
+
+// The records outside the group that have to be live before it can be restored.
+pub fn Entry.needed_records(self) -> Set<Text> {
+  targets = @group.own_links.map(link => link.target).filter(id => not @records.has(id))
+  Set.of(targets + @group.cleared.map(link => link.source))
+}
+
+// Refuses to strand another entry. An entry only ever needs later ones, so purging the oldest first
+// always works.
+pub fn purge(edit state: State, entry_id: Str) {
+  ids = error.found(state.trash.read(entry_id, entry => entry.records.keys()))
+  var found = List<Problem>()
+  for id in ids {
+    for other in state.trash.all_with_key(it => it.needed_record, id).keys() {
+      found.push(Problem { problem: :needed_for_restore, record: id, trash_entry: other })
+    }
+  }
+
+  refuse_if_any(found, :cannot_purge)
+  state.trash.remove(entry_id)
 }

@@ -1,8 +1,8 @@
-// The routes that look in the trash and restore from it.
+// The routes that look in the trash, restore from it and purge it.
 import error
 import format
 import json { Json }
-import server/http { Request, Response, SignedIn }
+import server/http { Request, Response, SignedIn, Staff }
 import server/verbs { Verbs }
 import /src/state { Link, State, database }
 import /src/trash { Entry }
@@ -13,6 +13,7 @@ pub fn add_routes(edit router: http.Router<Text>) {
   router.read("GET /trash", list)
   router.read("GET /trash/:id", show)
   router.write("POST /trash/:id/restore", restore)
+  router.write("DELETE /trash/:id", purge)
 }
 
 pub data Summary {
@@ -80,5 +81,12 @@ fn restore(caller: SignedIn<Text>, request: Request, id: Str) -> Response {
     restored = find_summary(state, id)
     trash.restore(edit state, id)
     http.json_of(200, restored)
+  })
+}
+
+fn purge(caller: Staff<Text>, request: Request, id: Str) -> Response {
+  database.write(request, caller, (state, _) => {
+    trash.purge(edit state, id)
+    http.empty(204)
   })
 }

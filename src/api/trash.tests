@@ -98,3 +98,28 @@ test "a group has to fit the definitions of the day that it's restored" {
     expect refusal(refused_restore(company, entry)) == "409 too_few_targets"
   })
 }
+
+// ## Purging
+
+test "only an administrator purges an entry, and then it's gone for good" {
+  with_company(company => {
+    entry = company.trash(company.acme)
+    expect company.editor.delete("/trash/{entry}").status() == 403
+    expect company.admin.delete("/trash/{entry}").status() == 204
+    expect company.restore(entry).status() == 404
+    expect company.editor.get("/trash").int_at("entries.size") == 0
+  })
+}
+
+test "a purge can't strand an older entry" {
+  with_company(company => {
+    older = company.trash(company.roof)
+    later = company.trash(each(company.acme, company.bo))
+    reply = company.admin.delete("/trash/{later}")
+    expect refusal(reply) == "409 needed_for_restore"
+      and reply.text_at("problems.0.trash_entry") == older
+    for entry in [older, later] {
+      expect company.admin.delete("/trash/{entry}").status() == 204
+    }
+  })
+}

@@ -7,6 +7,19 @@ import ./schema { LinkType, RecordType }
 import ./state { State }
 
 pub fn put_type(edit state: State, name: Str, definition: RecordType) {
+  // Live records can be edited to fit a new definition, but those in the trash can't.
+  if state.types.get(name) is some(current) {
+    for field_name, field in current.fields {
+      is_kept = definition.fields.get(field_name)?.kind == field.kind
+      if not is_kept and state.trash.count_by(it => it.field, (name, field_name)) > 0 {
+        fail error.conflict(
+          "Records in the trash have values that would no longer fit.",
+          code: "in_use",
+        )
+      }
+    }
+  }
+
   state.types.put(name, definition)
   refuse_if_any(fit.type_problems(state, name, definition), :records_do_not_fit)
 }
@@ -23,4 +36,25 @@ pub fn put_link_type(edit state: State, name: Str, definition: LinkType) {
 
   state.link_types.put(name, definition)
   refuse_if_any(fit.link_type_problems(state, name, definition), :records_do_not_fit)
+}
+
+pub fn remove_type(edit state: State, name: Str) {
+  if not state.types.has(name) { fail error.not_found() }
+  if state.uses_type(name) {
+    fail error.conflict(
+      "A link, a live record or a record in the trash uses this type.",
+      code: "in_use",
+    )
+  }
+
+  state.types.remove(name)
+}
+
+pub fn remove_link_type(edit state: State, name: Str) {
+  if not state.link_types.has(name) { fail error.not_found() }
+  if state.uses_link_type(name) {
+    fail error.conflict("A live record or an entry in the trash uses this link.", code: "in_use")
+  }
+
+  state.link_types.remove(name)
 }

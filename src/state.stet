@@ -33,21 +33,39 @@ pub data Link { source: Text, name: Text, target: Text }
 pub Link is Ordered
 pub Link is Json { name as "link" }
 
-// Each end of a link, followed by the link's name.
-pub data LinkIndexes { source: store.Index<(Text, Text)>, target: store.Index<(Text, Text)> }
+// The key for each end of a link is followed by the link's name.
+pub data LinkIndexes {
+  source: store.Index<(Text, Text)>,
+  target: store.Index<(Text, Text)>,
+  name: store.Index<Text>,
+}
 
 pub LinkIndexes is store.Indexes<Link, ()> {
   fn add_keys(edit self, link: Link, _row: ()) {
     @source.add((link.source, link.name))
     @target.add((link.target, link.name))
+    @name.add(link.name)
   }
 }
 
-pub data TrashIndexes { record: store.Index<Text>, needed_record: store.Index<Text> }
+pub data TrashIndexes {
+  record: store.Index<Text>,
+  needed_record: store.Index<Text>,
+  // The definitions that an entry uses.
+  type_name: store.Index<Text>,
+  field: store.Index<(Text, Text)>,
+  link_name: store.Index<Text>,
+}
 
 pub TrashIndexes is store.Indexes<Text, Entry> {
   fn add_keys(edit self, _id: Text, entry: Entry) {
-    for id, _ in entry.records { @record.add_unique(id) }
+    for id, record in entry.records {
+      @record.add_unique(id)
+      @type_name.add(record.type_name)
+      for field, _ in record.values { @field.add((record.type_name, field)) }
+    }
+
+    for link in entry.group.links() { @link_name.add(link.name) }
     for id in entry.needed_records() { @needed_record.add(id) }
   }
 }
@@ -85,6 +103,16 @@ pub fn State.trash_entry_of(self, record_id: Str) -> Text? {
   @trash.all_with_key(it => it.record, record_id).keys().first()
 }
 
+pub fn State.uses_type(self, name: Str) -> Bool {
+  @records.count_by(it => it.type_name, name) > 0
+    or @trash.count_by(it => it.type_name, name) > 0
+    or @link_types.all().values().any(link_type => link_type.from == name or link_type.to == name)
+}
+
+pub fn State.uses_link_type(self, name: Str) -> Bool {
+  @links.count_by(it => it.name, name) > 0 or @trash.count_by(it => it.link_name, name) > 0
+}
+
 pub const database = saved_state.Database<State>.new()
 
 pub State is saved_state.Stored {
@@ -107,7 +135,8 @@ pub State is saved_state.Stored {
     })
 
     types_fit = types.all_changes(before.types, (name, _, now) => {
-      now is not some(definition) or fit.type_problems(after, name, definition).is_empty()
+      definition = now else return not after.uses_type(name)
+      fit.type_problems(after, name, definition).is_empty()
     })
 
     tx.guard_rule("live records fit their types", records_fit and types_fit)
@@ -129,7 +158,8 @@ pub State is saved_state.Stored {
     })
 
     link_types_fit = link_types.all_changes(before.link_types, (name, _, now) => {
-      now is not some(definition) or fit.link_type_problems(after, name, definition).is_empty()
+      definition = now else return not after.uses_link_type(name)
+      fit.link_type_problems(after, name, definition).is_empty()
     })
 
     tx.guard_rule("live links fit their link types", links_fit and link_types_fit)

@@ -52,6 +52,7 @@ test "live records fit their types" {
   rule = "live records fit their types"
   expect broken_rule(0, state => state.records.put("c", tag("c"))) is none
   expect broken_rule(0, state => state.records.put("c", tag("a"))) == rule
+  expect broken_rule(admin_role, state => state.types.remove("tag")) == rule
   expect broken_rule(
     0,
     state => _ = state.records.update("a", a => a.values["word"] = :boolean(true)),
@@ -72,6 +73,7 @@ test "live links fit their link types" {
   expect broken_rule(0, state => state.links.put(parent("a", "a"), ())) == rule
   needed = LinkType { from: "tag", to: "tag", on_delete: :block, min_targets: 1 }
   expect broken_rule(admin_role, state => state.link_types.put("parent", needed)) == rule
+  expect broken_rule(admin_role, state => state.link_types.remove("parent")) == rule
 }
 
 test "nothing that's deleted is lost" {

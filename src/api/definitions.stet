@@ -14,6 +14,8 @@ pub fn add_routes(edit router: http.Router<Text>) {
 
   // allow(mass-assignment): a definition is exactly what the administrator sends
   router.write("PUT /links/:name", put_link_type)
+  router.write("DELETE /types/:name", remove_type)
+  router.write("DELETE /links/:name", remove_link_type)
 }
 
 data Definitions is Json { types: Map<Text, RecordType>, links: Map<Text, LinkType> }
@@ -43,5 +45,19 @@ fn put_link_type(
     is_new = not state.link_types.has(name)
     definitions.put_link_type(edit state, name, definition)
     http.json_of(if is_new { 201 } else { 200 }, definition)
+  })
+}
+
+fn remove_type(caller: Staff<Text>, request: Request, name: Name) -> Response {
+  database.write(request, caller, (state, _) => {
+    definitions.remove_type(edit state, name)
+    http.empty(204)
+  })
+}
+
+fn remove_link_type(caller: Staff<Text>, request: Request, name: Name) -> Response {
+  database.write(request, caller, (state, _) => {
+    definitions.remove_link_type(edit state, name)
+    http.empty(204)
   })
 }

@@ -1,6 +1,7 @@
 // Compares the server with a slow model that's written from SPEC.md and NOTES.md, and calls none of
 // the server's code. There are few records, so that circles and clashes are common.
 import json { Json }
+import random
 import server/scenarios { Reply, TestClient, kill, start }
 import ./scenes { log_in, post_record, put_link, put_type, set_targets, set_values, with_server }
 
@@ -194,11 +195,24 @@ fn act(served: Served, edit model: Model, action: Action) {
   expect_same_records(served, model)
 }
 
-type Edges = List<Edge> where it.size <= 12
-type Actions = List<Action> where it.size <= 20
+// Generated lists are mostly short and sparse, and missed planted bugs. So a run is a long walk,
+// weighted to keep most records live and linked.
+fn choose_action(edit rng: random.Rng, model: Model) -> Action {
+  node = rng.below(node_count)
+  match rng.below(100) {
+    0..=39 => {
+      relation = Relation.all[rng.below(Relation.all.size)]
+      :toggle(Edge { source: node, relation, target: rng.below(node_count) })
+    }
+    40..=54 if rng.choice(model.edges) is some(edge) => :toggle(edge)
+    55..=64 => :set_code(node, if rng.below(2) == 0 { none } else { Code.all[rng.below(2)] })
+    65..=76 => :delete(node)
+    77 => :crash
+    else => :restore(node)
+  }
+}
 
-test "the server agrees with a plain model" (edges: Edges, first: Node, actions: Actions)
-    with scenarios {
+test "the server agrees with a plain model" (seed: Int) with scenarios {
   set_time_limit(5m)
   with_server(() => {
     client = log_in("admin")
@@ -215,12 +229,7 @@ test "the server agrees with a plain model" (edges: Edges, first: Node, actions:
     }
 
     var model = Model { live: [0, 1, 2, 3, 4], codes: [none, none, none, none, none] }
-    for node, code in Code.all { act(served, edit model, :set_code(node, code)) }
-
-    // Each run begins with some links and a deletion, and ends by trying to restore what's left.
-    for edge in edges { act(served, edit model, :toggle(edge)) }
-    act(served, edit model, :delete(first))
-    for action in actions { act(served, edit model, action) }
-    for choice in reverse 0..model.trash.size { act(served, edit model, :restore(choice)) }
+    var rng = random.new(seed)
+    for _ in 0..250 { act(served, edit model, choose_action(edit rng, model)) }
   })
 }

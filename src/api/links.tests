@@ -28,6 +28,16 @@ test "a link's targets are a set, which an edit replaces" {
   })
 }
 
+test "a record lists the links that point at it" {
+  with_projects((admin, projects, people) => {
+    for project in projects { _ = set_targets(admin, project, "team", people[..1]) }
+    first = admin.get("/records/{people[0]}/incoming?limit=1")
+    last = admin.get("/records/{people[0]}/incoming?from={first.text_at("next")}")
+    expect [first.text_at("links.0.source"), last.text_at("links.0.source")] == projects
+    expect admin.get("/records/{people[1]}/incoming").body == `{"links":[],"next":null}`
+  })
+}
+
 test "a link can only point from its own type at a live record of its other type" {
   with_projects((admin, projects, people) => {
     expect refusal(set_targets(admin, projects[0], "team", ["nobody"])) == "422 missing_record"

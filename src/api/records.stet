@@ -4,13 +4,14 @@ import json { Json }
 import server/http { Request, Response, SignedIn }
 import server/verbs { Verbs }
 import /src/records { Changes }
-import /src/state { Record, State, database }
+import /src/state { Link, Record, State, database }
 import ./paging { Wanted }
 
 pub fn add_routes(edit router: http.Router<Text>) {
   router.write("POST /types/:name/records", create)
   router.read("GET /types/:name/records", list)
   router.read("GET /records/:id", show)
+  router.read("GET /records/:id/incoming", list_incoming)
   router.write("PATCH /records/:id", change)
 }
 
@@ -60,6 +61,18 @@ fn list(_: SignedIn<Text>, request: Request, name: Str, wanted: Wanted) -> Recor
 
 fn show(_: SignedIn<Text>, request: Request, id: Str) -> RecordView {
   database.read(request, state => find(state, id))
+}
+
+data LinkPage { links: List<Link>, next: Text? }
+LinkPage is Json { writes_null = true }
+
+fn list_incoming(_: SignedIn<Text>, request: Request, id: Str, wanted: Wanted) -> LinkPage {
+  database.read(request, state => {
+    if not state.records.has(id) { fail error.not_found() }
+    rows = state.links.all_by(it => it.target).under(id)
+    page = rows.page(wanted.from, wanted.limit, (link, _) => copy link)
+    LinkPage { links: page.items, next: page.next }
+  })
 }
 
 fn change(caller: SignedIn<Text>, request: Request, id: Str, changes: Changes) -> Response {

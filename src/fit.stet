@@ -33,8 +33,8 @@ fn value_problems(state: State, definition: RecordType, id: Str, record: Record)
       found.push(Problem { problem: :invalid_value, record: id, field: name })
     } else if field.unique {
       holders = state.records.all_with_key(it => it.value, (record.type_name, name, value.digest()))
-      if holders.limit(2).keys().first_where(holder => holder != id) is some(other) {
-        found.push(Problem { problem: :value_taken, record: id, field: name, other })
+      if holders.first_where(holder => holder.key() != id) is some(other) {
+        found.push(Problem { problem: :value_taken, record: id, field: name, other: other.key() })
       }
     }
   }

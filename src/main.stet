@@ -14,15 +14,19 @@ import ./api/definitions
 import ./api/deleting
 import ./api/records
 import ./api/trash
+import ./limits
 import ./problems
 import ./state { admin_role, database }
 
 fn add_routes(edit router: http.Router<Text>) {
   accounts.add_routes(edit router)
-  definitions.add_routes(edit router)
   records.add_routes(edit router)
-  deleting.add_routes(edit router)
-  trash.add_routes(edit router)
+  router.with(limits.large_work, group => {
+    definitions.add_routes(edit group)
+    deleting.add_routes(edit group)
+    trash.add_routes(edit group)
+  })
+
   router.health("/healthz", () => true)
 }
 
@@ -42,7 +46,8 @@ pub fn main() {
 
   // Check the settings first, since opening the data may upgrade it, and that can't be undone.
   http_config.validate(host)
-  with saved_state.Store = database.open() {
+  with saved_state.Store =
+      database.open(saved_state.Options { max_change_bytes: limits.max_change_bytes }) {
     members.add_admin_from_env("ADMIN_NAME", "ADMIN_PASSWORD", database, admin_role)
     cores.each(config.core_count(port), _ => {
       http.serve(

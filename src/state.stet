@@ -85,6 +85,11 @@ pub fn State.type_of(self, record: Record) -> RecordType {
   @types.get(record.type_name) else panic("a type isn't removed while it has records")
 }
 
+// For an id that came from the state itself, and not from a request.
+pub fn State.record(self, id: Str) -> Record {
+  @records.get(id) else panic("links and plans name only live records")
+}
+
 // Returns none unless the record is live.
 pub fn State.type_name(self, id: Str) -> Text? {
   @records.read(id, record => copy record.type_name)

@@ -2,6 +2,7 @@
 import error
 import ./deletion { Group }
 import ./fit
+import ./limits
 import ./problems { Problem, refuse_if_any }
 import ./state { Record, State }
 
@@ -14,7 +15,9 @@ pub data Entry { group: Group, records: Map<Text, Record>, deleted: Stamp }
 // would still do the same.
 pub fn delete(edit state: State, root: Str, fingerprint: Text?, entry_id: Str, deleted: Stamp) {
   if not state.records.has(root) { fail error.not_found() }
-  deletion.Plan { group, blockers } = deletion.plan(state, root)
+  plan = deletion.plan(state, root)
+  limits.check_size(state, plan)
+  deletion.Plan { group, blockers } = plan
   refuse_if_any(blockers.map(link => fit.about(link, :blocks)), :blocked)
   if fingerprint is some(expected) and expected != group.fingerprint() {
     fail error.conflict("The deletion no longer matches its preview.", code: "stale_preview")
@@ -22,7 +25,7 @@ pub fn delete(edit state: State, root: Str, fingerprint: Text?, entry_id: Str, d
 
   var records = Map<Text, Record>()
   for id, _ in group.reasons {
-    records[id] = state.records.get(id) else panic("a plan names only live records")
+    records[id] = state.record(id)
     state.records.remove(id)
   }
 

@@ -1,21 +1,30 @@
-// A check of the built server, for what a simulation can't show: real sockets and files.
+// Takes the largest group that's allowed through the built server: it's previewed, deleted, kept
+// through a kill, and restored.
 //
 // It runs in an empty folder, with the program's path in PROGRAM, a free port in PORT, and its
 // address in URL.
 import exec
 import json { Json }
 import settings
+import tasks
 import unix
 import web
 
 data Session is Json { token: Text }
+data Saved is Json { id: Text }
+data Preview is Json { fingerprint: Text, deleted: List<Saved> }
+
+// With the root, these make 25,000 records, each with one link, and nearly 25 MB of values.
+const chain_count = 39
+const chain_length = 641
+const field_count = 9
 
 // Starts the server, and waits until it says that it's ready.
 fn start() -> exec.Child {
   program = settings.program("PROGRAM") else panic("PROGRAM isn't set")
   options = exec.Start {
     output: :pipe,
-    error: :inherit,
+    error: :discard,
     overrides: exec.any_environment(),
     settings: [
       exec.EnvVar { name: "ADMIN_NAME", value: "admin" },
@@ -28,19 +37,85 @@ fn start() -> exec.Child {
   server
 }
 
+fn define(api: web.Client) {
+  fields =
+    List.filled_by(field_count, n => "\"f{n}\":\{\"kind\":\"text\",\"unique\":true}").join(",")
+  parent = `{"from":"node","to":"node","on_delete":"cascade","max_targets":1,"max_sources":99}`
+  watches = `{"from":"node","to":"node","on_delete":"clear","max_sources":1}`
+  _ = api.request("/types/node", web.Request {
+    method: "PUT",
+    body: :bytes("application/json", "\{\"fields\":\{{fields}}}"),
+  })
+
+  _ = api.request("/links/parent", web.Request {
+    method: "PUT",
+    body: :bytes("application/json", parent),
+  })
+
+  _ = api.request("/links/watches", web.Request {
+    method: "PUT",
+    body: :bytes("application/json", watches),
+  })
+}
+
+// Returns the ids of a chain of records that hangs from `root`.
+fn add_chain(api: web.Client, chain: Int, root: Str) -> List<Text> {
+  var ids = List<Text>(), parent = "{root}"
+  for position in 0..chain_length {
+    var values = Map<Text, Text>()
+    for n in 0..field_count {
+      values["f{n}"] = (chain * chain_length + position).zero_pad(11)
+    }
+
+    body =
+      json.object().put("values", values).object("links", json.object().put("parent", [parent]))
+    parent = api.post_json<Saved>("/types/node/records", body.finish()).id
+    ids.push(parent)
+  }
+
+  ids
+}
+
+fn set_targets(api: web.Client, id: Str, link: Str, targets: [Text]) {
+  body = json.object().object("links", json.object().put(link, targets)).finish()
+  _ = api.request("/records/{id}", web.Request { method: "PATCH", body: :json(body) })
+}
+
+fn preview(api: web.Client, id: Str) -> Preview {
+  json.decode<Preview>(
+    api.request("/records/{id}/deletion", web.Request { max_body: 100 << 20 }).body
+  )
+}
+
 fn main() {
   url = settings.url("URL") else panic("URL isn't set")
-  var api = web.Client { site: web.site(url) }, server = start()
+  var api = web.Client { site: web.site(url), timeout: 120s }, server = start()
   token = api.post_json<Session>("/login", `{"name":"admin","password":"a long password"}`).token
   api.auth = web.bearer_from_secret(copy token, url)
-  _ = api.request("/types/tag", web.Request { method: "PUT", body: :json(`{"fields":{}}`) })
+  define(api)
 
-  // The type is really on the disk.
+  root = api.post_json<Saved>("/types/node/records", `{}`).id
+  ids = tasks.map_index(chain_count, chain => add_chain(api, chain, root)).flat_map(chain => chain)
+  set_targets(api, root, "parent", ids.last_items(1))  // This closes a circle.
+
+  // About as many targets as fit in a request. They take the group over its limit.
+  watcher = api.post_json<Saved>("/types/node/records", `{}`).id
+  set_targets(api, watcher, "watches", ids[..7_400])
+  :response(refusal) =
+    api.send("/records/{root}", web.Request { method: "DELETE" }) else panic("no reply")
+  if not refusal.body.contains("too_large") { panic("a group over the limit wasn't refused") }
+  set_targets(api, watcher, "watches", [])
+
+  before = preview(api, root)
+  if before.deleted.size != 25_000 { panic("the preview has the wrong records") }
+  deleted = api.request("/records/{root}?fingerprint={before.fingerprint}", web.Request {
+    method: "DELETE",
+  })
+
   _ = exec.stop(server, :kill, 0s)
   server = start()
-  if not api.get_json<json.Tree>("/definitions").at("types").at("tag").has_value() {
-    panic("the type is lost")
-  }
+  _ = api.post("/trash/{json.decode<Saved>(deleted.body).id}/restore", :empty)
+  if preview(api, root) != before { panic("the group didn't come back as it was") }
 
   // On Windows, :term is a kill.
   stopped = exec.stop(server, :term, 10s)

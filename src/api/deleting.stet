@@ -4,6 +4,7 @@ import json { Json }
 import server/http { Request, Response, SignedIn }
 import server/verbs { Verbs }
 import /src/deletion { Group }
+import /src/limits
 import /src/state { Link, State, database }
 import /src/trash { Stamp }
 import ./damage { Affected }
@@ -26,7 +27,9 @@ data Preview is Json {
 fn preview(_: SignedIn<Text>, request: Request, id: Str) -> Preview {
   database.read(request, state => {
     if not state.records.has(id) { fail error.not_found() }
-    deletion.Plan { group, blockers } = deletion.plan(state, id)
+    plan = deletion.plan(state, id)
+    limits.check_size(state, plan)
+    deletion.Plan { group, blockers } = plan
     Preview {
       can_delete: blockers.is_empty(),
       fingerprint: group.fingerprint(),
@@ -38,8 +41,7 @@ fn preview(_: SignedIn<Text>, request: Request, id: Str) -> Preview {
 }
 
 fn describe(state: State, group: Group, id: Str, reason: Link?) -> Affected {
-  record = state.records.get(id) else panic("a plan names only live records")
-  damage.affected(state, group, id, record, reason)
+  damage.affected(state, group, id, state.record(id), reason)
 }
 
 // An empty fingerprint is a wrong one, so that a client's slip can't turn the check off.

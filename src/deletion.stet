@@ -21,11 +21,77 @@ pub data Group {
 // The deletion can go ahead only if there are no blockers.
 pub data Plan { group: Group, blockers: List<Link> }
 
+// Whether the link exists, and is set to do this when its target is deleted.
+spec fn does(state: State, link: Link, action: OnDelete) -> Bool {
+  state.has_link(link) and state.link_types.row(link.name)?.on_delete == action
+}
+
+// No cascade is left out.
+spec fn is_closed(state: State, reasons: Map<Text, Reason>) -> Bool {
+  every link: Link {
+    if does(state, link, :cascade) and reasons.has(link.target) { reasons.has(link.source) }
+  }
+}
+
+// No record is taken without a reason. Depths fall along a chain, so it ends at the root, and a
+// circle can't be its own reason.
+spec fn is_justified(state: State, root: Str, reasons: Map<Text, Reason>) -> Bool {
+  every id, reason in reasons {
+    match reason.link {
+      none => id == root
+      some(link) => link.source == id
+        and does(state, link, :cascade)
+        and reasons.get(link.target) is some(nearer)
+        and nearer.depth < reason.depth
+    }
+  }
+}
+
+spec fn Group.is_entered_by(self, link: Link) -> Bool {
+  @reasons.has(link.target) and not @reasons.has(link.source)
+}
+
 pub fn plan(state: State, root: Str) -> Plan {
+  claim result.group.root == root and result.group.reasons.has(root)
+  claim is_closed(state, result.group.reasons) and is_justified(state, root, result.group.reasons)
+  claim every link: Link {
+    result.group.own_links.has(link)
+      == (state.has_link(link) and result.group.reasons.has(link.source))
+  }
+
+  claim every link: Link {
+    result.group.cleared.has(link)
+      == (result.group.is_entered_by(link) and does(state, link, :clear))
+  }
+
+  claim every link: Link {
+    result.blockers.has(link) == (result.group.is_entered_by(link) and does(state, link, :block))
+  }
+
+  // No link into the group is overlooked.
+  claim every link: Link {
+    if state.has_link(link) and result.group.is_entered_by(link) {
+      result.group.cleared.has(link) or result.blockers.has(link)
+    }
+  }
+
   // The whole group has to be known first, since a link from inside it neither blocks nor clears.
   reasons = spread(state, root)
   var own_links = List<Link>(), incoming = List<Link>()
   for id, _ in reasons {
+    invariant every link: Link {
+      own_links.has(link)
+        == (state.has_link(link) and reasons.has(link.source) and not _rest.has(link.source))
+    }
+
+    invariant every link: Link {
+      incoming.has(link)
+        == (state.has_link(link)
+          and reasons.has(link.target)
+          and not _rest.has(link.target)
+          and not reasons.has(link.source))
+    }
+
     own_links += state.links_from(id)
     incoming += state.links_to(id).filter(link => not reasons.has(link.source))
   }
@@ -38,17 +104,35 @@ pub fn plan(state: State, root: Str) -> Plan {
 // Follows cascading links backward from the root. It goes a level at a time, so that each record
 // gets its shortest chain of reasons, and it visits a record once, so that circles end.
 fn spread(state: State, root: Str) -> Map<Text, Reason> {
+  claim result.has(root) and is_closed(state, result) and is_justified(state, root, result)
+
   var reasons = Map<Text, Reason>(), level: List<Text> = [root], depth: Size = 0
   reasons[root] = Reason { link: none, depth }
   while not level.is_empty() {
+    invariant reasons.has(root) and is_justified(state, root, reasons)
+    invariant every id in level { reasons.get(id) is some(reason) and reason.depth <= depth }
+    invariant every link: Link {
+      if does(state, link, :cascade) and reasons.has(link.target) {
+        reasons.has(link.source) or level.has(link.target)
+      }
+    }
+
     depth += 1
     var next = List<Text>()
-    for id in level {
-      for link in state.links_to(id) {
-        if on_delete(state, link) == :cascade and not reasons.has(link.source) {
-          reasons[link.source] = Reason { link, depth }
-          next.push(link.source)
+    links = level.flat_map(id => state.links_to(id))
+    for at, link in links {
+      invariant reasons.has(root) and is_justified(state, root, reasons)
+      invariant every id in level { reasons.get(id) is some(reason) and reason.depth < depth }
+      invariant every id in next { reasons.get(id) is some(reason) and reason.depth <= depth }
+      invariant every other: Link {
+        if does(state, other, :cascade) and reasons.has(other.target) {
+          reasons.has(other.source) or next.has(other.target) or links[at..].has(other)
         }
+      }
+
+      if on_delete(state, link) == :cascade and not reasons.has(link.source) {
+        reasons[link.source] = Reason { link, depth }
+        next.push(link.source)
       }
     }
 

@@ -95,11 +95,21 @@ pub fn State.type_name(self, id: Str) -> Text? {
   @records.read(id, record => copy record.type_name)
 }
 
+pub spec fn State.has_link(self, link: Link) -> Bool { @links.row(link) is not none }
+
 pub fn State.links_from(self, source: Str) -> List<Link> {
+  claim every link: Link {
+    result.has(link) == (@has_link(link) and link.source == source)
+  }
+
   @links.all_by(it => it.source).under(source).keys()
 }
 
 pub fn State.links_to(self, target: Str) -> List<Link> {
+  claim every link: Link {
+    result.has(link) == (@has_link(link) and link.target == target)
+  }
+
   @links.all_by(it => it.target).under(target).keys()
 }
 

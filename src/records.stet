@@ -40,9 +40,7 @@ pub fn change(edit state: State, id: Str, changes: Changes) {
 }
 
 fn set_targets(edit state: State, source: Str, name: Str, targets: [Id]) {
-  for link in state.links.all_with_key(it => it.source, (source, name)).keys() {
-    state.links.remove(link)
-  }
+  state.remove_links(state.links.all_with_key(it => it.source, (source, name)).keys())
 
   for target in targets { state.links.put(Link { source, name, target }, ()) }
 }

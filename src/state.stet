@@ -113,6 +113,15 @@ pub fn State.links_to(self, target: Str) -> List<Link> {
   @links.all_by(it => it.target).under(target).keys()
 }
 
+pub fn State.remove_links(edit self, links: [Link]) {
+  claim identical(self, State { ..old self, links: @links })
+  claim every link: Link {
+    @has_link(link) == ((old self).has_link(link) and not links.has(link))
+  }
+
+  for link in links { @links.remove(link) }
+}
+
 // Returns the id of the entry that holds a deleted record.
 pub fn State.trash_entry_of(self, record_id: Str) -> Text? {
   @trash.all_with_key(it => it.record, record_id).keys().first()

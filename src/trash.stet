@@ -4,7 +4,7 @@ import ./deletion { Group }
 import ./fit
 import ./limits
 import ./problems { Problem, refuse_if_any }
-import ./state { Record, State }
+import ./state { Link, Record, State }
 
 pub data Stamp { by: Text, at: Moment }
 
@@ -14,6 +14,43 @@ pub data Entry { group: Group, records: Map<Text, Record>, deleted: Stamp }
 // Carries out the plan for `root`. Given a preview's fingerprint, it does so only if the deletion
 // would still do the same.
 pub fn delete(edit state: State, root: Str, fingerprint: Text?, entry_id: Str, deleted: Stamp) {
+  spec planned = deletion.plan(old state, root)
+  spec doomed = planned.group.reasons
+  claim if fails { identical(state, old state) }
+  claim if succeeds { planned.blockers.is_empty() }
+  claim if succeeds and fingerprint is some(expected) { expected == planned.group.fingerprint() }
+
+  // Just the planned records go, with just the links that touch them.
+  claim if succeeds {
+    every id: Text {
+      identical(
+        state.records.row(id),
+        if doomed.has(id) { none } else { (old state).records.row(id) },
+      )
+    }
+  }
+
+  claim if succeeds {
+    every link: Link {
+      state.has_link(link)
+        == ((old state).has_link(link)
+          and not doomed.has(link.source)
+          and not doomed.has(link.target))
+    }
+  }
+
+  // The trash has all that went.
+  claim if succeeds {
+    state.trash.row(entry_id) is some(entry)
+      and identical(entry.group, planned.group)
+      and every id: Text {
+        identical(
+          entry.records.get(id),
+          if doomed.has(id) { (old state).records.row(id) } else { none },
+        )
+      }
+  }
+
   if not state.records.has(root) { fail error.not_found() }
   plan = deletion.plan(state, root)
   limits.check_size(state, plan)
@@ -23,19 +60,68 @@ pub fn delete(edit state: State, root: Str, fingerprint: Text?, entry_id: Str, d
     fail error.conflict("The deletion no longer matches its preview.", code: "stale_preview")
   }
 
+  records = take_records(edit state, group.reasons.keys())
+  state.remove_links(group.links())
+  state.trash.insert(entry_id, Entry { group, records, deleted })
+}
+
+fn take_records(edit state: State, ids: [Text]) -> Map<Text, Record> {
+  claim identical(state, State { ..old state, records: state.records })
+  claim every id: Text {
+    identical(state.records.row(id), if ids.has(id) { none } else { (old state).records.row(id) })
+  }
+
+  claim every id: Text {
+    identical(result.get(id), if ids.has(id) { (old state).records.row(id) } else { none })
+  }
+
   var records = Map<Text, Record>()
-  for id, _ in group.reasons {
+  for at, id in ids {
+    invariant identical(state, State { ..old state, records: state.records })
+    invariant every other: Text {
+      if ids[..at].has(other) {
+        state.records.row(other) is none
+          and records.has(other)
+          and identical(records.get(other), (old state).records.row(other))
+      } else {
+        not records.has(other)
+          and identical(state.records.row(other), (old state).records.row(other))
+      }
+    }
+
     records[id] = state.record(id)
     state.records.remove(id)
   }
 
-  for link in group.links() { state.links.remove(link) }
-  state.trash.insert(entry_id, Entry { group, records, deleted })
+  records
+}
+
+// All of the entry's records and links are live, and every other one is as it was.
+spec fn is_put_back(entry: Entry, before: State, after: State) -> Bool {
+  (every id: Text {
+    identical(
+      after.records.row(id),
+      if entry.records.has(id) { entry.records.get(id) } else { before.records.row(id) },
+    )
+  })
+    and every link: Link {
+      after.has_link(link)
+        == (before.has_link(link)
+          or entry.group.own_links.has(link)
+          or entry.group.cleared.has(link))
+    }
 }
 
 // Puts everything back in a draft, and keeps the draft only if it all fits today's records and
 // definitions.
 pub fn restore(edit state: State, entry_id: Str) {
+  claim if fails { identical(state, old state) }
+  claim if succeeds {
+    (old state).trash.row(entry_id) is some(entry) and is_put_back(entry, old state, state)
+  }
+
+  claim if succeeds { state.trash.row(entry_id) is none }
+
   entry = error.found(state.trash.get(entry_id))
   var draft = copy state
   draft.trash.remove(entry_id)
@@ -56,6 +142,22 @@ fn conflicts(draft: State, entry: Entry) -> List<Problem> {
   }
 
   found
+}
+
+// Nothing calls this. It states that a restore undoes a deletion exactly.
+pub fn delete_and_restore(edit state: State, root: Str, entry_id: Str, deleted: Stamp) {
+  claim if succeeds {
+    every id: Text {
+      identical(state.records.row(id), (old state).records.row(id))
+    }
+  }
+
+  claim if succeeds {
+    every link: Link { state.has_link(link) == (old state).has_link(link) }
+  }
+
+  delete(edit state, root, none, entry_id, deleted)
+  restore(edit state, entry_id)
 }
 
 // The records outside the group that have to be live before it can be restored.

@@ -75,11 +75,17 @@ pub fn count_problem(state: State, source: Str, name: Str) -> Problem? {
 }
 
 pub fn link_problems(state: State, links: [Link]) -> List<Problem> {
+  claim if result.is_empty() {
+    every link in links { state.has_ends(link) }
+  }
+
   links.filter_map(link => link_problem(state, link))
 }
 
 // Checks the ends of a link that's in the state, and how many sources share its target.
 pub fn link_problem(state: State, link: Link) -> Problem? {
+  claim if result is none { state.has_ends(link) }
+
   definition = state.link_types.get(link.name) else return about(link, :unknown_link)
   source_type = state.type_name(link.source) else return missing(state, link, link.source)
   target_type = state.type_name(link.target) else return missing(state, link, link.target)

@@ -22,10 +22,19 @@ pub fn create(edit state: State, id: Str, type_name: Str, changes: Changes) {
 }
 
 pub fn change(edit state: State, id: Str, changes: Changes) {
+  claim if succeeds and (old state).is_intact() { state.is_intact() }
+
   var record = error.found(state.records.get(id))
   set_values(edit record, id, state.type_of(record), changes.values)
   state.records.put(id, record)
   for name, targets in changes.links {
+    // The record's own links are checked below.
+    invariant if (old state).is_intact() {
+      every link: Link {
+        if state.has_link(link) and link.source != id { state.has_ends(link) }
+      }
+    }
+
     if state.link_types.get(name)?.from != record.type_name {
       fail Refusal.invalid_record.because([
         Problem { problem: :unknown_link, record: id, link: name },
@@ -40,6 +49,11 @@ pub fn change(edit state: State, id: Str, changes: Changes) {
 }
 
 fn set_targets(edit state: State, source: Str, name: Str, targets: [Id]) {
+  claim identical(state.records, (old state).records)
+  claim every link: Link {
+    if state.has_link(link) and link.source != source { (old state).has_link(link) }
+  }
+
   state.remove_links(state.links.all_with_key(it => it.source, (source, name)).keys())
 
   for target in targets { state.links.put(Link { source, name, target }, ()) }

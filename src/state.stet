@@ -97,6 +97,19 @@ pub fn State.type_name(self, id: Str) -> Text? {
 
 pub spec fn State.has_link(self, link: Link) -> Bool { @links.row(link) is not none }
 
+pub spec fn State.has_ends(self, link: Link) -> Bool {
+  @records.row(link.source) is not none and @records.row(link.target) is not none
+}
+
+// No live record points at a missing one.
+pub spec fn State.is_intact(self) -> Bool {
+  every link: Link {
+    if @has_link(link) { @has_ends(link) }
+  }
+}
+
+pub proof fn new_state_is_intact() { claim State {}.is_intact() }
+
 pub fn State.links_from(self, source: Str) -> List<Link> {
   claim every link: Link {
     result.has(link) == (@has_link(link) and link.source == source)
@@ -197,5 +210,10 @@ pub State is saved_state.Stored {
     })
 
     tx.guard_rule("nothing that's deleted is lost", went_to_trash and trash_is_kept)
+
+    // This never runs. It's proved of every route, including any that's added later.
+    if not tx.skips_proof {
+      proved require if before.is_intact() { after.is_intact() }
+    }
   }
 }

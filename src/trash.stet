@@ -17,6 +17,7 @@ pub fn delete(edit state: State, root: Str, fingerprint: Text?, entry_id: Str, d
   spec planned = deletion.plan(old state, root)
   spec doomed = planned.group.reasons
   claim if fails { identical(state, old state) }
+  claim if (old state).is_intact() { state.is_intact() }
   claim if succeeds { planned.blockers.is_empty() }
   claim if succeeds and fingerprint is some(expected) { expected == planned.group.fingerprint() }
 
@@ -116,6 +117,7 @@ spec fn is_put_back(entry: Entry, before: State, after: State) -> Bool {
 // definitions.
 pub fn restore(edit state: State, entry_id: Str) {
   claim if fails { identical(state, old state) }
+  claim if (old state).is_intact() { state.is_intact() }
   claim if succeeds {
     (old state).trash.row(entry_id) is some(entry) and is_put_back(entry, old state, state)
   }

@@ -55,8 +55,7 @@ fn set_targets(edit state: State, source: Str, name: Str, targets: [Id]) {
   }
 
   state.remove_links(state.links.all_with_key(it => it.source, (source, name)).keys())
-
-  for target in targets { state.links.put(Link { source, name, target }, ()) }
+  state.add_links(targets.map(target => Link { source, name, target }))
 }
 
 fn set_values(

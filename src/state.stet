@@ -126,6 +126,15 @@ pub fn State.links_to(self, target: Str) -> List<Link> {
   @links.all_by(it => it.target).under(target).keys()
 }
 
+pub fn State.add_links(edit self, links: [Link]) {
+  claim identical(self, State { ..old self, links: @links })
+  claim every link: Link {
+    @has_link(link) == ((old self).has_link(link) or links.has(link))
+  }
+
+  for link in links { @links.put(link, ()) }
+}
+
 pub fn State.remove_links(edit self, links: [Link]) {
   claim identical(self, State { ..old self, links: @links })
   claim every link: Link {

@@ -127,14 +127,32 @@ pub fn restore(edit state: State, entry_id: Str) {
   entry = error.found(state.trash.get(entry_id))
   var draft = copy state
   draft.trash.remove(entry_id)
-  for id, record in entry.records { draft.records.insert(id, record) }
-  for link in entry.group.links() { draft.links.put(link, ()) }
+  put_records(edit draft, entry.records)
+  draft.add_links(entry.group.links())
 
   refuse_if_any(conflicts(draft, entry), :cannot_restore)
   state = draft
 }
 
+fn put_records(edit state: State, records: Map<Text, Record>) {
+  claim identical(state, State { ..old state, records: state.records })
+  claim every id: Text {
+    identical(
+      state.records.row(id),
+      if records.has(id) { records.get(id) } else { (old state).records.row(id) },
+    )
+  }
+
+  for id, record in records { state.records.insert(id, record) }
+}
+
 fn conflicts(draft: State, entry: Entry) -> List<Problem> {
+  claim if result.is_empty() {
+    every link: Link {
+      if entry.group.links().has(link) { draft.has_ends(link) }
+    }
+  }
+
   var found = fit.link_problems(draft, entry.group.links())
   for id, record in entry.records { found += fit.record_problems(draft, id, record) }
 

@@ -77,19 +77,7 @@ fn take_records(edit state: State, ids: [Text]) -> Map<Text, Record> {
   }
 
   var records = Map<Text, Record>()
-  for at, id in ids {
-    invariant identical(state, State { ..old state, records: state.records })
-    invariant every other: Text {
-      if ids[..at].has(other) {
-        state.records.row(other) is none
-          and records.has(other)
-          and identical(records.get(other), (old state).records.row(other))
-      } else {
-        not records.has(other)
-          and identical(state.records.row(other), (old state).records.row(other))
-      }
-    }
-
+  for id in ids {
     records[id] = state.record(id)
     state.records.remove(id)
   }

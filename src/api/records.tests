@@ -103,3 +103,23 @@ test "when three requests want the same unique value, one gets it" {
     expect statuses.sorted() == [201, 422, 422]
   })
 }
+
+// ## Odd input
+
+test "an id or a name that can't exist is simply not found" {
+  with_invoices((_, ann) => {
+    expect ann.get("/records/{"a".repeat(9_000)}").status() == 414  // The library's limit is 4,096.
+    odd = each("a".repeat(4_000), "%C3%A9", "%20")
+    for path in [
+      "/records/{odd}",
+      "/records/{odd}/deletion",
+      "/trash/{odd}",
+      "/types/{odd}/records",
+    ] {
+      expect ann.get(path).status() == 404
+    }
+
+    expect ann.delete("/records/{odd}").status() == 404
+    expect ann.post("/trash/{odd}/restore", "").status() == 404
+  })
+}

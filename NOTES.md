@@ -18,3 +18,24 @@
    fewer records than it allows.
 6. Nothing that was deleted is lost until an administrator purges it.
 7. Only an administrator changes definitions or purges the trash, and a stranger sees nothing.
+
+## Other rules
+- Everyone who's signed in sees and edits every record, and may restore anyone's deletion.
+- A name is up to 64 lower-case letters, digits and underscores, and begins with a letter. No two
+  links share a name, even on different types, and a link's two types never change.
+- A link's targets are a set, shown oldest first. A record may point at itself.
+- Deleting any one target of a cascading link deletes the source, even if it has other targets.
+- A link that's cleared can't have `min_targets`, since clearing it could break that.
+- To get required links in a circle, link the records first and then set `min_targets`.
+- Unique values are compared among the live records of one type. Texts have to match exactly, case
+  included, and numbers by amount. Empty fields never clash, but "" is a value like any other.
+- A new definition never edits a record. It's refused unless every live record fits it.
+- A type, a link or a field can't be removed, nor a field's kind changed, while the trash uses it.
+- A restore has to fit that day's definitions, such as a field that has since become required. The
+  administrator can loosen one to let it through.
+- A restore is refused while a record at the other end of one of its links is in the trash. The
+  refusal names the entry to restore first.
+- An entry can't be purged while an older one needs its records, so purge the oldest first.
+- A deletion without a fingerprint acts on the records as they are then. A fingerprint covers which
+  records go and which links are cleared, and not their values.
+- A record's label is the first 80 bytes of its first text field that has a value.

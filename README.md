@@ -44,7 +44,7 @@ api POST /trash/$entry/restore
 | `GET`, `PATCH /records/:id` | editor | An edit changes what it names: `null` empties a field, and a list of ids replaces a link's targets |
 | `GET /records/:id/incoming` | editor | The links that point at a record |
 | `GET /records/:id/deletion` | editor | The preview |
-| `DELETE /records/:id` | editor | Sends the group to the trash. With `?fingerprint=`, only if that preview still holds |
+| `DELETE /records/:id` | editor | Sends the group to the trash. With `?fingerprint=`, only if that preview still holds. Any other query, a body or `If-Match` gets 400 |
 | `GET /trash`, `GET /trash/:id` | editor | The deletions, newest first, or one with its records and reasons |
 | `POST /trash/:id/restore` | editor | Brings back the group and its cleared links, or says why it can't |
 | `DELETE /trash/:id` | admin | Purges it for good |

@@ -120,6 +120,30 @@ test "a fingerprint stops a deletion that would do more or less than its preview
   })
 }
 
+test "a fingerprint that's misspelled or in the wrong place stops the deletion" {
+  with_company(company => {
+    before = company.snapshot()
+    path = "/records/{company.acme}"
+    right = company.preview(company.acme).text_at("fingerprint")
+    for reply in [
+      company.editor.delete("{path}?fingerprnt=x"),
+      company.editor.delete("{path}?Fingerprint=x"),
+      company.editor.delete("{path}?{right}"),
+      company.editor.delete("{path}?fingerprint={right}&dry_run=1"),
+      company.editor.call("DELETE", path, `{"fingerprint": "wrong"}`),
+      company.editor.call("DELETE", path, "fingerprint=wrong", :form),
+      company.editor.with_header("if-match", `"wrong"`).delete(path),
+    ] {
+      expect reply.status() == 400 and reply.text_at("error") == "stray_input"
+    }
+
+    expect company.editor.delete("{path}?fingerprint={right}&fingerprint=x").status() == 400
+    expect company.editor.delete("{path}?fingerprint").text_at("error") == "stale_preview"
+    expect company.snapshot() == before
+    expect company.editor.delete("{path}?fingerprint={right}").status() == 200
+  })
+}
+
 test "a fingerprint outlasts changes that don't alter the damage" {
   with_company(company => {
     fingerprint = company.preview(company.acme).text_at("fingerprint")

@@ -154,11 +154,14 @@ fn set_up_team(name: Str) -> Customer {
   passwords =
     json.object().put("old_password", "{name}2 password").put("password", "a new password")
   _ = new_editor(admin, "{name}2").post("/password", passwords.finish())
-  _ = put_type(admin, "note", `{"text":{"kind":"text","unique":true}}`)
+
+  // The access test varies the first request to each route, as by adding a required field. So the
+  // first type has to be one with no records, which any definition fits.
   for kind in ["number", "boolean", "date"] {
     _ = put_type(admin, kind, "\{\"value\":\{\"kind\":\"{kind}\",\"required\":true}}")
   }
 
+  _ = put_type(admin, "note", `{"text":{"kind":"text","unique":true}}`)
   _ = put_link(admin, "about", "note", "note", "cascade", `"max_targets":1`)
   _ = put_link(admin, "cites", "note", "note", "clear", `"max_sources":1`)
   _ = put_link(admin, "needs", "note", "note", "block")

@@ -90,9 +90,9 @@ These take the store library's word for what its tables do.
 ## What's checked on every change
 
 A change is refused, whichever route makes it, if it would hold a unique value twice, break a field's
-or a link's definition, or remove a record without keeping it in the trash. So is one in which an
-editor changes a definition, or drops records from the trash without restoring them. The checks
-themselves are only tested.
+or a link's definition, or delete a record without keeping its values and links in the trash. So is
+one in which an editor changes a definition, and one that edits an entry in the trash, or drops one
+other than by a whole restore or an administrator's purge. The checks themselves are only tested.
 
 ## What's only tested
 

@@ -3,6 +3,7 @@ import json { Json }
 import server/saved_state { Tx }
 import server/store
 import ./fit
+import ./losses
 import ./schema { LinkType, Name, RecordType }
 import ./trash { Entry }
 import ./values { Value }
@@ -77,6 +78,8 @@ pub type State {
   pub records: store.Table<Text, Record, store.InMemory, RecordIndexes> = store.Table(),
   pub links: store.Table<Link, (), store.InMemory, LinkIndexes> = store.Table(),
   pub trash: store.Table<Text, Entry, store.InMemory, TrashIndexes> = store.Table(),
+  // A purge names its entry here, so that the rules can tell it from a change that loses one.
+  pub last_purged: store.Table<Text, (), store.Unsaved> = store.Table(),
 }
 
 pub State is store.Tables
@@ -167,7 +170,7 @@ pub State is saved_state.Stored {
   // Routes refuse a bad request with their own reply. These are for the day that one forgets to.
   fn rules(before: State, after: State, edit tx: Tx) {
     // A new table won't compile until it's listed here.
-    State { types, link_types, records, links, trash } = after
+    State { types, link_types, records, links, trash: _, last_purged: _ } = after
 
     same_definitions = types.all_changes(before.types, (_, _, _) => false)
       and link_types.all_changes(before.link_types, (_, _, _) => false)
@@ -210,15 +213,10 @@ pub State is saved_state.Stored {
 
     tx.guard_rule("live links fit their link types", links_fit and link_types_fit)
 
-    went_to_trash = records.all_changes(before.records, (id, _, now) => {
-      now is not none or after.trash_entry_of(id) is not none
-    })
-
-    trash_is_kept = tx.role >= admin_role or trash.all_old_rows(before.trash, entry => {
-      entry.records.all((id, record) => records.get(id) == record)
-    })
-
-    tx.guard_rule("nothing that's deleted is lost", went_to_trash and trash_is_kept)
+    nothing_is_lost = losses.keeps_deleted_records(before, after)
+      and losses.keeps_deleted_links(before, after)
+      and losses.keeps_entries(before, after, may_purge: tx.role >= admin_role)
+    tx.guard_rule("nothing that's deleted is lost", nothing_is_lost)
 
     // This never runs. It's proved of every route, including any that's added later.
     if not tx.skips_proof {

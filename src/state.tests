@@ -9,6 +9,8 @@ fn tag(word: Str) -> Record {
 
 fn parent(source: Str, target: Str) -> Link { Link { source, name: "parent", target } }
 
+fn likes(source: Str, target: Str) -> Link { Link { source, name: "likes", target } }
+
 const stamp = trash.Stamp { by: "ann", at: Moment.epoch() }
 
 fn sample() -> State {
@@ -26,7 +28,9 @@ fn sample() -> State {
   })
 
   state.links.put(parent("a", "b"), ())
+  state.link_types.put("likes", LinkType { from: "tag", to: "tag", on_delete: :clear })
   state.records.put("old", tag("old"))
+  state.add_links([parent("old", "b"), likes("b", "old"), likes("b", "a")])
   trash.delete(edit state, "old", none, "old entry", stamp)
   state
 }
@@ -76,14 +80,54 @@ test "live links fit their link types" {
   expect broken_rule(admin_role, state => state.link_types.remove("parent")) == rule
 }
 
-test "nothing that's deleted is lost" {
-  rule = "nothing that's deleted is lost"
-  expect broken_rule(0, state => trash.restore(edit state, "old entry")) is none
-  expect broken_rule(0, state => state.trash.remove("old entry")) == rule
-  expect broken_rule(admin_role, state => trash.purge(edit state, "old entry")) is none
+const lost = "nothing that's deleted is lost"
+
+test "a deletion has to keep each record as it was, and each link that went with it" {
   expect broken_rule(0, state => trash.delete(edit state, "a", none, "entry", stamp)) is none
+  expect broken_rule(0, state => state.links.remove(parent("a", "b"))) is none
+  expect broken_rule(each(0, admin_role), state => {
+    trash.delete(edit state, "a", none, "entry", stamp)
+    match each(0..5) {
+      0 => state.trash.remove("entry")
+      1 => _ = state.trash.update("entry", entry => entry.records.clear())
+      2 => _ = state.trash.update("entry", entry => entry.records["a"] = tag("changed"))
+      3 => _ = state.trash.update("entry", entry => entry.group.own_links.clear())
+      else => _ = state.trash.update("entry", entry => entry.group.cleared.clear())
+    }
+  }) == lost
+
   expect broken_rule(0, state => {
-    state.links.remove(parent("a", "b"))
+    state.remove_links([parent("a", "b"), likes("b", "a")])
     state.records.remove("a")
-  }) == rule
+  }) == lost
+}
+
+test "a restore has to bring back each record as it was, and each link" {
+  role = each(0, admin_role)
+  expect broken_rule(role, state => trash.restore(edit state, "old entry")) is none
+  expect broken_rule(role, state => {
+    trash.restore(edit state, "old entry")
+    match each(0..3) {
+      0 => state.records.put("old", tag("changed"))
+      1 => state.links.remove(parent("old", "b"))
+      else => state.links.remove(likes("b", "old"))
+    }
+  }) == lost
+}
+
+test "only an administrator's purge drops an entry, and nothing edits one" {
+  expect broken_rule(admin_role, state => trash.purge(edit state, "old entry")) is none
+  expect broken_rule(0, state => trash.purge(edit state, "old entry")) == lost
+
+  role = each(0, admin_role)
+  expect broken_rule(role, state => state.trash.remove("old entry")) == lost
+  expect broken_rule(role, state => {
+    _ = state.trash.update("old entry", entry => entry.group.cleared.clear())
+  }) == lost
+
+  // A purge of one entry doesn't excuse the loss of another.
+  expect broken_rule(role, state => {
+    state.last_purged.put("another entry", ())
+    state.trash.remove("old entry")
+  }) == lost
 }

@@ -187,4 +187,6 @@ pub fn purge(edit state: State, entry_id: Str) {
 
   refuse_if_any(found, :cannot_purge)
   state.trash.remove(entry_id)
+  state.last_purged.clear()
+  state.last_purged.put(entry_id, ())
 }

@@ -1,0 +1,42 @@
+// Checks that a change loses nothing that was deleted. It looks only at the rows before and after,
+// so it doesn't depend on how the change was made.
+import ./state { Link, State }
+import ./trash { Entry }
+
+// Each record that's no longer live is in the trash, with the values that it had.
+pub fn keeps_deleted_records(before: State, after: State) -> Bool {
+  after.records.all_changes(before.records, (id, was, now) => {
+    if now is not none { return true }
+    entry_id = after.trash_entry_of(id) else return false
+    after.trash.read(entry_id, entry => entry.records.get(id) == was) == true
+  })
+}
+
+// Each link that went with one of its ends is in a new entry. One between live records was edited.
+pub fn keeps_deleted_links(before: State, after: State) -> Bool {
+  var kept = Set<Link>()
+  _ = after.trash.all_changes(before.trash, (_, _, now) => {
+    if now is some(entry) { kept.extend(entry.group.own_links + entry.group.cleared) }
+    true
+  })
+
+  after.links.all_changes(before.links, (link, _, now) => {
+    now is not none
+      or kept.has(link)
+      or (after.records.has(link.source) and after.records.has(link.target))
+  })
+}
+
+// No entry is edited, and one leaves the trash only by being restored or purged.
+pub fn keeps_entries(before: State, after: State, may_purge: Bool) -> Bool {
+  after.trash.all_changes(before.trash, (id, was, now) => {
+    entry = was else return true
+    now is none and (is_live(after, entry) or (may_purge and after.last_purged.has(id)))
+  })
+}
+
+fn is_live(state: State, entry: Entry) -> Bool {
+  entry.records.all((id, record) => state.records.get(id) == record)
+    and entry.group.own_links.all(link => state.links.has(link))
+    and entry.group.cleared.all(link => state.links.has(link))
+}

@@ -1,12 +1,25 @@
 // Whether live records fit their definitions. A change makes its edits and then asks here, so that
-// editing a record and changing a definition are judged in the same way.
+// editing a record and changing a definition are judged in the same way. The claims say that a
+// problem is found exactly when validity.stet says that there is one.
 import ./problems { Fault, Problem, max_listed }
 import ./schema { LinkType, RecordType }
 import ./state { Link, Record, State }
+import ./validity { count_fits, has_fitting_targets, has_fitting_values, link_fits, values_fit }
 
 pub fn record_problems(state: State, id: Str, record: Record) -> List<Problem> {
+  claim if identical(state.records.row(id), some(record)) {
+    result.is_empty()
+      == (has_fitting_values(state, id)
+        and every name: Text { has_fitting_targets(state, id, name) })
+  }
+
   var found = value_problems(state, state.type_of(record), id, record)
-  for name in state.link_types.all_with_key(it => it.from, record.type_name).keys() {
+  names = state.link_names_from(record.type_name)
+  for at, name in names {
+    invariant found.is_empty()
+      == (values_fit(state, state.type_of(record), id, record)
+        and every done in names[..at] { count_fits(state, id, done) })
+
     if count_problem(state, id, name) is some(problem) { found.push(problem) }
   }
 
@@ -15,9 +28,20 @@ pub fn record_problems(state: State, id: Str, record: Record) -> List<Problem> {
 
 // Checks every live record of a type, as when its definition changes.
 pub fn type_problems(state: State, name: Str, definition: RecordType) -> List<Problem> {
+  claim result.is_empty() == every id: Text {
+    if state.records.row(id) is some(record) and record.type_name == name {
+      values_fit(state, definition, id, record)
+    }
+  }
+
   var found = List<Problem>()
-  for row in state.records.all_with_key(it => it.type_name, name) {
-    found += value_problems(state, definition, row.key(), row.value())
+  ids = state.records_of(name)
+  for at, id in ids {
+    invariant found.is_empty() == every done in ids[..at] {
+      state.records.row(done) is some(record) and values_fit(state, definition, done, record)
+    }
+
+    found += value_problems(state, definition, id, state.record(id))
     if found.size >= max_listed { break }
   }
 
@@ -25,17 +49,17 @@ pub fn type_problems(state: State, name: Str, definition: RecordType) -> List<Pr
 }
 
 fn value_problems(state: State, definition: RecordType, id: Str, record: Record) -> List<Problem> {
+  claim result.is_empty() == values_fit(state, definition, id, record)
+
   var found = List<Problem>()
   for name, value in record.values {
     if definition.fields.get(name) is not some(field) {
       found.push(Problem { problem: :unknown_field, record: id, field: name })
     } else if value.kind() != field.kind {
       found.push(Problem { problem: :invalid_value, record: id, field: name })
-    } else if field.unique {
-      holders = state.records.all_with_key(it => it.value, (record.type_name, name, value.digest()))
-      if holders.first_where(holder => holder.key() != id) is some(other) {
-        found.push(Problem { problem: :value_taken, record: id, field: name, other: other.key() })
-      }
+    } else if field.unique
+        and state.other_holder(record.type_name, name, value, id) is some(other) {
+      found.push(Problem { problem: :value_taken, record: id, field: name, other })
     }
   }
 
@@ -48,12 +72,27 @@ fn value_problems(state: State, definition: RecordType, id: Str, record: Record)
   found
 }
 
+spec fn fits_link_type(state: State, source: Str, name: Str) -> Bool {
+  count_fits(state, source, name) and every link: Link {
+    if state.has_link(link) and link.source == source and link.name == name {
+      link_fits(state, link)
+    }
+  }
+}
+
 // Checks every live record that could use a link type, as when its definition changes.
 pub fn link_type_problems(state: State, name: Str, definition: LinkType) -> List<Problem> {
+  claim result.is_empty() == every id: Text {
+    if state.records.row(id)?.type_name == definition.from { fits_link_type(state, id, name) }
+  }
+
   var found = List<Problem>()
-  for id in state.records.all_with_key(it => it.type_name, definition.from).keys() {
+  ids = state.records_of(definition.from)
+  for at, id in ids {
+    invariant found.is_empty() == every done in ids[..at] { fits_link_type(state, done, name) }
+
     if count_problem(state, id, name) is some(problem) { found.push(problem) }
-    found += link_problems(state, state.links.all_with_key(it => it.source, (id, name)).keys())
+    found += link_problems(state, state.links_named(id, name))
     if found.size >= max_listed { break }
   }
 
@@ -62,9 +101,11 @@ pub fn link_type_problems(state: State, name: Str, definition: LinkType) -> List
 
 // Checks how many targets one source has.
 pub fn count_problem(state: State, source: Str, name: Str) -> Problem? {
+  claim (result is none) == count_fits(state, source, name)
+
   definition = state.link_types.get(name)
     else return Problem { problem: :unknown_link, record: source, link: name }
-  count = state.links.count_by(it => it.source, (source, name))
+  count = state.count_targets(source, name)
   if count < definition.min_targets {
     Problem { problem: :too_few_targets, record: source, link: name }
   } else if definition.max_targets is some(most) and count > most {
@@ -75,16 +116,14 @@ pub fn count_problem(state: State, source: Str, name: Str) -> Problem? {
 }
 
 pub fn link_problems(state: State, links: [Link]) -> List<Problem> {
-  claim if result.is_empty() {
-    every link in links { state.has_ends(link) }
-  }
+  claim result.is_empty() == every link in links { link_fits(state, link) }
 
   links.filter_map(link => link_problem(state, link))
 }
 
 // Checks the ends of a link that's in the state, and how many sources share its target.
 pub fn link_problem(state: State, link: Link) -> Problem? {
-  claim if result is none { state.has_ends(link) }
+  claim (result is none) == link_fits(state, link)
 
   definition = state.link_types.get(link.name) else return about(link, :unknown_link)
   source_type = state.type_name(link.source) else return missing(state, link, link.source)
@@ -94,7 +133,7 @@ pub fn link_problem(state: State, link: Link) -> Problem? {
   }
 
   most = try definition.max_sources
-  count = state.links.count_by(it => it.target, (link.target, link.name))
+  count = state.count_sources(link.target, link.name)
   if count > most { about(link, :too_many_sources) } else { none }
 }
 

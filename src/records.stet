@@ -54,7 +54,7 @@ fn set_targets(edit state: State, source: Str, name: Str, targets: [Id]) {
     if state.has_link(link) and link.source != source { (old state).has_link(link) }
   }
 
-  state.remove_links(state.links.all_with_key(it => it.source, (source, name)).keys())
+  state.remove_links(state.links_named(source, name))
   state.add_links(targets.map(target => Link { source, name, target }))
 }
 

@@ -6,6 +6,7 @@ import ./fit
 import ./losses
 import ./schema { LinkType, Name, RecordType }
 import ./trash { Entry }
+import ./validity
 import ./values { Value }
 
 // Every other member is an editor.
@@ -18,6 +19,18 @@ pub data RecordIndexes { type_name: store.Index<Text>, value: store.Index<(Text,
 
 pub RecordIndexes is store.Indexes<Text, Record> {
   fn add_keys(edit self, _id: Text, record: Record) {
+    claim every key: Text {
+      @type_name.has(key) == (old @type_name.has(key) or key == record.type_name)
+    }
+
+    claim every key: (Text, Text, [u8; 32]) {
+      @value.has(key)
+        == (old @value.has(key)
+          or (key.0 == record.type_name
+            and record.values.get(key.1) is some(value)
+            and key.2 == value.digest()))
+    }
+
     @type_name.add(record.type_name)
     for field, value in record.values { @value.add((record.type_name, field, value.digest())) }
   }
@@ -98,6 +111,34 @@ pub fn State.type_name(self, id: Str) -> Text? {
   @records.read(id, record => copy record.type_name)
 }
 
+pub fn State.records_of(self, type_name: Str) -> List<Text> {
+  claim every id: Text { result.has(id) == (@records.row(id)?.type_name == type_name) }
+
+  @records.all_with_key(it => it.type_name, type_name).keys()
+}
+
+// Returns a live record besides `id` that has this value in this field.
+pub fn State.other_holder(self, type_name: Str, field: Str, value: Value, id: Str) -> Text? {
+  claim (result is not none) == validity.is_taken(self, type_name, field, value, id)
+  claim if result is some(other) { validity.holds(self, other, type_name, field, value) }
+
+  // The index only has digests. Comparing the values means that the claim needn't trust those.
+  for row in @records.all_with_key(it => it.value, (type_name, field, value.digest())) {
+    if row.key() != id and row.value().values.get(field) == value { return row.key() }
+  }
+
+  none
+}
+
+// The link types that a record of this type can be the source of.
+pub fn State.link_names_from(self, type_name: Str) -> List<Text> {
+  claim every name: Text {
+    result.has(name) == (@link_types.row(name)?.from == type_name)
+  }
+
+  @link_types.all_with_key(it => it.from, type_name).keys()
+}
+
 pub spec fn State.has_link(self, link: Link) -> Bool { @links.row(link) is not none }
 
 pub spec fn State.has_ends(self, link: Link) -> Bool {
@@ -127,6 +168,40 @@ pub fn State.links_to(self, target: Str) -> List<Link> {
   }
 
   @links.all_by(it => it.target).under(target).keys()
+}
+
+pub fn State.links_named(self, source: Str, name: Str) -> List<Link> {
+  claim every link: Link {
+    result.has(link) == (@has_link(link) and link.source == source and link.name == name)
+  }
+
+  @links.all_with_key(it => it.source, (source, name)).keys()
+}
+
+pub fn State.count_targets(self, source: Str, name: Str) -> Int {
+  claim result == validity.target_count(self, source, name)
+
+  count = @links.count_by(it => it.source, (source, name))
+  spec counted = @links.rows_with(it => it.source, (source, name))
+  proof same_size(counted, validity.links_out(self, source, name))
+  count
+}
+
+pub fn State.count_sources(self, target: Str, name: Str) -> Int {
+  claim result == validity.source_count(self, target, name)
+
+  count = @links.count_by(it => it.target, (target, name))
+  spec counted = @links.rows_with(it => it.target, (target, name))
+  proof same_size(counted, validity.links_in(self, target, name))
+  count
+}
+
+proof fn same_size(rows: SpecMap<Link, ()>, links: SpecSet<Link>) {
+  require every link: Link { rows.has(link) == links.has(link) }
+  claim rows.size() == links.size()
+
+  pigeonhole(rows.keys(), link => link, links.keys())
+  pigeonhole(links.keys(), link => link, rows.keys())
 }
 
 pub fn State.add_links(edit self, links: [Link]) {

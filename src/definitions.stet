@@ -5,8 +5,12 @@ import ./fit
 import ./problems { refuse_if_any }
 import ./schema { LinkType, RecordType }
 import ./state { State }
+import ./staying_valid { stays_valid }
+import ./validity { is_valid }
 
 pub fn put_type(edit state: State, name: Str, definition: RecordType) {
+  claim if succeeds and is_valid(old state) { is_valid(state) }
+
   // Live records can be edited to fit a new definition, but those in the trash can't.
   if state.types.get(name) is some(current) {
     for field_name, field in current.fields {
@@ -22,9 +26,12 @@ pub fn put_type(edit state: State, name: Str, definition: RecordType) {
 
   state.types.put(name, definition)
   refuse_if_any(fit.type_problems(state, name, definition), :records_do_not_fit)
+  proof if is_valid(old state) { stays_valid(old state, state) }
 }
 
 pub fn put_link_type(edit state: State, name: Str, definition: LinkType) {
+  claim if succeeds and is_valid(old state) { is_valid(state) }
+
   if not (state.types.has(definition.from) and state.types.has(definition.to)) {
     fail error.new(422, "Define both types before the link between them.", code: "unknown_type")
   }
@@ -36,9 +43,12 @@ pub fn put_link_type(edit state: State, name: Str, definition: LinkType) {
 
   state.link_types.put(name, definition)
   refuse_if_any(fit.link_type_problems(state, name, definition), :records_do_not_fit)
+  proof if is_valid(old state) { stays_valid(old state, state) }
 }
 
 pub fn remove_type(edit state: State, name: Str) {
+  claim if succeeds and is_valid(old state) { is_valid(state) }
+
   if not state.types.has(name) { fail error.not_found() }
   if state.uses_type(name) {
     fail error.conflict(
@@ -48,13 +58,17 @@ pub fn remove_type(edit state: State, name: Str) {
   }
 
   state.types.remove(name)
+  proof if is_valid(old state) { stays_valid(old state, state) }
 }
 
 pub fn remove_link_type(edit state: State, name: Str) {
+  claim if succeeds and is_valid(old state) { is_valid(state) }
+
   if not state.link_types.has(name) { fail error.not_found() }
   if state.uses_link_type(name) {
     fail error.conflict("A live record or an entry in the trash uses this link.", code: "in_use")
   }
 
   state.link_types.remove(name)
+  proof if is_valid(old state) { stays_valid(old state, state) }
 }

@@ -5,6 +5,8 @@ import ./fit
 import ./problems { Problem, Refusal, refuse_if_any }
 import ./schema { Name }
 import ./state { Link, Record, State }
+import ./staying_valid { stays_valid }
+import ./validity { has_fitting_targets, has_fitting_values, is_valid, link_fits }
 import ./values { read_value }
 
 // Ids are this long, so anything longer can't be a record's.
@@ -16,23 +18,52 @@ pub data Changes { values: Map<Name, json.Tree> = Map(), links: Map<Name, List<I
 pub Changes is Json
 
 pub fn create(edit state: State, id: Str, type_name: Str, changes: Changes) {
+  claim if succeeds and is_valid(old state) { is_valid(state) }
+
   if not state.types.has(type_name) { fail error.not_found() }
   state.records.insert(id, Record { type_name, values: Map() })
-  change(edit state, id, changes)
+  apply(edit state, id, changes)
+  proof if is_valid(old state) { stays_valid(old state, state) }
 }
 
 pub fn change(edit state: State, id: Str, changes: Changes) {
   claim if succeeds and (old state).is_intact() { state.is_intact() }
+  claim if succeeds and is_valid(old state) { is_valid(state) }
+
+  apply(edit state, id, changes)
+  proof if is_valid(old state) { stays_valid(old state, state) }
+}
+
+// Makes the changes, and fails unless the record and its links then fit.
+fn apply(edit state: State, id: Str, changes: Changes) {
+  claim identical(state, State { ..old state, records: state.records, links: state.links })
+  claim state.records.row(id)?.type_name == (old state).records.row(id)?.type_name
+  claim every other: Text {
+    if other != id {
+      identical(state.records.row(other), (old state).records.row(other))
+    }
+  }
+
+  claim every link: Link {
+    if link.source != id { state.has_link(link) == (old state).has_link(link) }
+  }
+
+  claim if succeeds {
+    has_fitting_values(state, id) and every name: Text { has_fitting_targets(state, id, name) }
+  }
+
+  claim if succeeds {
+    every link: Link {
+      if state.has_link(link) and link.source == id { link_fits(state, link) }
+    }
+  }
 
   var record = error.found(state.records.get(id))
   set_values(edit record, id, state.type_of(record), changes.values)
   state.records.put(id, record)
   for name, targets in changes.links {
-    // The record's own links are checked below.
-    invariant if (old state).is_intact() {
-      every link: Link {
-        if state.has_link(link) and link.source != id { state.has_ends(link) }
-      }
+    invariant every link: Link {
+      if link.source != id { state.has_link(link) == (old state).has_link(link) }
     }
 
     if state.link_types.get(name)?.from != record.type_name {
@@ -49,9 +80,9 @@ pub fn change(edit state: State, id: Str, changes: Changes) {
 }
 
 fn set_targets(edit state: State, source: Str, name: Str, targets: [Id]) {
-  claim identical(state.records, (old state).records)
+  claim identical(state, State { ..old state, links: state.links })
   claim every link: Link {
-    if state.has_link(link) and link.source != source { (old state).has_link(link) }
+    if link.source != source { state.has_link(link) == (old state).has_link(link) }
   }
 
   state.remove_links(state.links_named(source, name))

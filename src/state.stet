@@ -228,12 +228,18 @@ pub fn State.trash_entry_of(self, record_id: Str) -> Text? {
 }
 
 pub fn State.uses_type(self, name: Str) -> Bool {
+  claim result or every id: Text { @records.row(id)?.type_name != name }
+
   @records.count_by(it => it.type_name, name) > 0
     or @trash.count_by(it => it.type_name, name) > 0
     or @link_types.all().values().any(link_type => link_type.from == name or link_type.to == name)
 }
 
 pub fn State.uses_link_type(self, name: Str) -> Bool {
+  claim result or every link: Link {
+    if @has_link(link) { link.name != name }
+  }
+
   @links.count_by(it => it.name, name) > 0 or @trash.count_by(it => it.link_name, name) > 0
 }
 
@@ -296,6 +302,7 @@ pub State is saved_state.Stored {
     // This never runs. It's proved of every route, including any that's added later.
     if not tx.skips_proof {
       proved require if before.is_intact() { after.is_intact() }
+      proved require if validity.is_valid(before) { validity.is_valid(after) }
     }
   }
 }

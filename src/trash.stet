@@ -5,6 +5,8 @@ import ./fit
 import ./limits
 import ./problems { Problem, refuse_if_any }
 import ./state { Link, Record, State }
+import ./staying_valid { stays_valid }
+import ./validity { count_fits, has_fitting_targets, has_fitting_values, is_valid, link_fits }
 
 pub data Stamp { by: Text, at: Moment }
 
@@ -18,6 +20,7 @@ pub fn delete(edit state: State, root: Str, fingerprint: Text?, entry_id: Str, d
   spec doomed = planned.group.reasons
   claim if fails { identical(state, old state) }
   claim if (old state).is_intact() { state.is_intact() }
+  claim if succeeds and is_valid(old state) { is_valid(state) }
   claim if succeeds { planned.blockers.is_empty() }
   claim if succeeds and fingerprint is some(expected) { expected == planned.group.fingerprint() }
 
@@ -64,6 +67,7 @@ pub fn delete(edit state: State, root: Str, fingerprint: Text?, entry_id: Str, d
   records = take_records(edit state, group.reasons.keys())
   state.remove_links(group.links())
   state.trash.insert(entry_id, Entry { group, records, deleted })
+  proof if is_valid(old state) { stays_valid(old state, state) }
 }
 
 fn take_records(edit state: State, ids: [Text]) -> Map<Text, Record> {
@@ -106,6 +110,7 @@ spec fn is_put_back(entry: Entry, before: State, after: State) -> Bool {
 pub fn restore(edit state: State, entry_id: Str) {
   claim if fails { identical(state, old state) }
   claim if (old state).is_intact() { state.is_intact() }
+  claim if succeeds and is_valid(old state) { is_valid(state) }
   claim if succeeds {
     (old state).trash.row(entry_id) is some(entry) and is_put_back(entry, old state, state)
   }
@@ -120,10 +125,12 @@ pub fn restore(edit state: State, entry_id: Str) {
 
   refuse_if_any(conflicts(draft, entry), :cannot_restore)
   state = draft
+  proof if is_valid(old state) { stays_valid(old state, state) }
 }
 
 fn put_records(edit state: State, records: Map<Text, Record>) {
   claim identical(state, State { ..old state, records: state.records })
+  claim every id, _ in records { (old state).records.row(id) is none }
   claim every id: Text {
     identical(
       state.records.row(id),
@@ -134,22 +141,50 @@ fn put_records(edit state: State, records: Map<Text, Record>) {
   for id, record in records { state.records.insert(id, record) }
 }
 
+spec fn record_fits(state: State, id: Str) -> Bool {
+  has_fitting_values(state, id) and every name: Text { has_fitting_targets(state, id, name) }
+}
+
+// What stops the entry from coming back, given a draft in which it has.
 fn conflicts(draft: State, entry: Entry) -> List<Problem> {
-  claim if result.is_empty() {
-    every link: Link {
-      if entry.group.links().has(link) { draft.has_ends(link) }
-    }
+  claim if every id, record in entry.records { identical(draft.records.row(id), some(record)) } {
+    result.is_empty()
+      == ((every id, _ in entry.records { record_fits(draft, id) })
+        and every link in entry.group.links() {
+          link_fits(draft, link) and count_fits(draft, link.source, link.name)
+        })
   }
 
-  var found = fit.link_problems(draft, entry.group.links())
-  for id, record in entry.records { found += fit.record_problems(draft, id, record) }
+  links = entry.group.links()
+  fit.link_problems(draft, links)
+    + record_conflicts(draft, entry.records)
+    // A record whose link was cleared may have been given other targets since.
+    + count_conflicts(draft, links.filter(link => not entry.records.has(link.source)))
+}
 
-  // A record whose link was cleared may have been given other targets since.
-  for (source, name) in Set.of(entry.group.cleared.map(link => (link.source, link.name))) {
-    if fit.count_problem(draft, source, name) is some(problem) { found.push(problem) }
+fn record_conflicts(draft: State, records: Map<Text, Record>) -> List<Problem> {
+  claim if every id, record in records { identical(draft.records.row(id), some(record)) } {
+    result.is_empty() == every id, _ in records { record_fits(draft, id) }
+  }
+
+  var found = List<Problem>()
+  for id, record in records {
+    invariant if every other, kept in records { identical(draft.records.row(other), some(kept)) } {
+      found.is_empty()
+        == every other, _ in records { _rest.has(other) or record_fits(draft, other) }
+    }
+
+    found += fit.record_problems(draft, id, record)
   }
 
   found
+}
+
+fn count_conflicts(draft: State, links: [Link]) -> List<Problem> {
+  claim result.is_empty() == every link in links { count_fits(draft, link.source, link.name) }
+
+  ends = Set.of(links.map(link => (link.source, link.name))).keys()
+  ends.filter_map(((source, name)) => fit.count_problem(draft, source, name))
 }
 
 // Nothing calls this. It states that a restore undoes a deletion exactly.
@@ -177,6 +212,8 @@ pub fn Entry.needed_records(self) -> Set<Text> {
 // Refuses to strand another entry. An entry only ever needs later ones, so purging the oldest first
 // always works.
 pub fn purge(edit state: State, entry_id: Str) {
+  claim if succeeds and is_valid(old state) { is_valid(state) }
+
   ids = error.found(state.trash.read(entry_id, entry => entry.records.keys()))
   var found = List<Problem>()
   for id in ids {
@@ -189,4 +226,5 @@ pub fn purge(edit state: State, entry_id: Str) {
   state.trash.remove(entry_id)
   state.last_purged.clear()
   state.last_purged.put(entry_id, ())
+  proof if is_valid(old state) { stays_valid(old state, state) }
 }

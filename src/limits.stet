@@ -19,11 +19,15 @@ pub const large_work: http.Options = http.Options { cpu: 60s, time_limit: 120s, 
 
 pub const max_change_bytes = 256 << 20
 
-pub fn check_size(state: State, plan: Plan, limits: Limits = Limits {}) {
+pub fn is_within(state: State, plan: Plan, limits: Limits) -> Bool {
   group = plan.group
   rows = group.reasons.size + group.own_links.size + group.cleared.size + plan.blockers.size
-  if rows > limits.max_rows
-      or group.reasons.keys().sum(id => value_bytes(state, id)) > limits.max_value_bytes {
+  rows <= limits.max_rows
+    and group.reasons.keys().sum(id => value_bytes(state, id)) <= limits.max_value_bytes
+}
+
+pub fn check_size(state: State, plan: Plan, limits: Limits = Limits {}) {
+  if not is_within(state, plan, limits) {
     fail error.new(
       422,
       "This would affect too much at once. Delete it in parts.",

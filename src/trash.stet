@@ -13,6 +13,16 @@ pub data Stamp { by: Text, at: Moment }
 // One deletion, with all that it takes to undo it.
 pub data Entry { group: Group, records: Map<Text, Record>, deleted: Stamp }
 
+spec fn keeps_definitions(before: State, after: State) -> Bool {
+  identical(after.types, before.types) and identical(after.link_types, before.link_types)
+}
+
+spec fn keeps_other_entries(before: State, after: State, entry_id: Str) -> Bool {
+  every other: Text {
+    other == entry_id or identical(after.trash.row(other), before.trash.row(other))
+  }
+}
+
 // Carries out the plan for `root`. Given a preview's fingerprint, it does so only if the deletion
 // would still do the same.
 pub fn delete(edit state: State, root: Str, fingerprint: Text?, entry_id: Str, deleted: Stamp) {
@@ -21,8 +31,14 @@ pub fn delete(edit state: State, root: Str, fingerprint: Text?, entry_id: Str, d
   claim if fails { identical(state, old state) }
   claim if (old state).is_intact() { state.is_intact() }
   claim if succeeds and is_valid(old state) { is_valid(state) }
-  claim if succeeds { planned.blockers.is_empty() }
-  claim if succeeds and fingerprint is some(expected) { expected == planned.group.fingerprint() }
+  claim keeps_definitions(old state, state) and keeps_other_entries(old state, state, entry_id)
+
+  // Nothing else is a reason to refuse.
+  claim succeeds
+    == ((old state).records.row(root) is not none
+      and planned.blockers.is_empty()
+      and limits.is_within(old state, planned, limits.Limits {})
+      and (fingerprint is not some(expected) or expected == planned.group.fingerprint()))
 
   // Just the planned records go, with just the links that touch them.
   claim if succeeds {
@@ -45,8 +61,10 @@ pub fn delete(edit state: State, root: Str, fingerprint: Text?, entry_id: Str, d
 
   // The trash has all that went.
   claim if succeeds {
-    state.trash.row(entry_id) is some(entry)
+    (old state).trash.row(entry_id) is none
+      and state.trash.row(entry_id) is some(entry)
       and identical(entry.group, planned.group)
+      and entry.deleted == deleted
       and every id: Text {
         identical(
           entry.records.get(id),
@@ -105,6 +123,10 @@ spec fn is_put_back(entry: Entry, before: State, after: State) -> Bool {
     }
 }
 
+spec fn is_valid_restore(entry: Entry, before: State, after: State) -> Bool {
+  is_put_back(entry, before, after) and keeps_definitions(before, after) and is_valid(after)
+}
+
 // Puts everything back in a draft, and keeps the draft only if it all fits today's records and
 // definitions.
 pub fn restore(edit state: State, entry_id: Str) {
@@ -116,12 +138,23 @@ pub fn restore(edit state: State, entry_id: Str) {
   }
 
   claim if succeeds { state.trash.row(entry_id) is none }
+  claim keeps_definitions(old state, state) and keeps_other_entries(old state, state, entry_id)
+
+  // It's refused only if putting the entry back would break a definition.
+  claim if fails and (old state).trash.row(entry_id) is some(entry) {
+    every after: State { not is_valid_restore(entry, old state, after) }
+  }
 
   entry = error.found(state.trash.get(entry_id))
   var draft = copy state
   draft.trash.remove(entry_id)
   put_records(edit draft, entry.records)
   draft.add_links(entry.group.links())
+  prove every after: State {
+    if is_valid_restore(entry, state, after) { is_valid(draft) }
+  } by {
+    stays_valid(after, draft)
+  }
 
   refuse_if_any(conflicts(draft, entry), :cannot_restore)
   state = draft
@@ -187,8 +220,9 @@ fn count_conflicts(draft: State, links: [Link]) -> List<Problem> {
   ends.filter_map(((source, name)) => fit.count_problem(draft, source, name))
 }
 
-// Nothing calls this. It states that a restore undoes a deletion exactly.
+// Nothing calls this. It states that a deletion can always be undone straight away, and exactly.
 pub fn delete_and_restore(edit state: State, root: Str, entry_id: Str, deleted: Stamp) {
+  claim if is_valid(old state) { succeeds }
   claim if succeeds {
     every id: Text {
       identical(state.records.row(id), (old state).records.row(id))
@@ -199,7 +233,11 @@ pub fn delete_and_restore(edit state: State, root: Str, entry_id: Str, deleted: 
     every link: Link { state.has_link(link) == (old state).has_link(link) }
   }
 
-  delete(edit state, root, none, entry_id, deleted)
+  delete(edit state, root, none, entry_id, deleted) catch _ { return }
+  prove if is_valid(old state) {
+    state.trash.row(entry_id) is some(entry) and is_valid_restore(entry, state, old state)
+  }
+
   restore(edit state, entry_id)
 }
 

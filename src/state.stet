@@ -73,6 +73,10 @@ pub data TrashIndexes {
 
 pub TrashIndexes is store.Indexes<Text, Entry> {
   fn add_keys(edit self, _id: Text, entry: Entry) {
+    claim every id: Text {
+      @needed_record.has(id) == (old @needed_record.has(id) or entry.needs(id))
+    }
+
     for id, record in entry.records {
       @record.add_unique(id)
       @type_name.add(record.type_name)

@@ -241,23 +241,51 @@ pub fn delete_and_restore(edit state: State, root: Str, entry_id: Str, deleted: 
   restore(edit state, entry_id)
 }
 
-// The records outside the group that have to be live before it can be restored.
+pub spec fn Entry.has_link(self, link: Link) -> Bool {
+  @group.own_links.has(link) or @group.cleared.has(link)
+}
+
+// Whether this is a record outside the group that has to be live before it can be restored.
+pub spec fn Entry.needs(self, id: Str) -> Bool {
+  not @records.has(id)
+    and any link: Link { @has_link(link) and (link.source == id or link.target == id) }
+}
+
 pub fn Entry.needed_records(self) -> Set<Text> {
-  targets = @group.own_links.map(link => link.target).filter(id => not @records.has(id))
-  Set.of(targets + @group.cleared.map(link => link.source))
+  claim every id: Text { result.has(id) == @needs(id) }
+
+  var needed = Set<Text>()
+  for link in @group.links() {
+    if not @records.has(link.source) { needed.add(link.source) }
+    if not @records.has(link.target) { needed.add(link.target) }
+  }
+
+  needed
+}
+
+spec fn is_needed(state: State, id: Str) -> Bool {
+  any entry_id: Text { state.trash.row(entry_id) is some(entry) and entry.needs(id) }
 }
 
 // Refuses to strand another entry. An entry only ever needs later ones, so purging the oldest first
 // always works.
 pub fn purge(edit state: State, entry_id: Str) {
+  claim succeeds
+    == ((old state).trash.row(entry_id) is some(entry)
+      and every id, _ in entry.records { not is_needed(old state, id) })
+  claim if fails { identical(state, old state) }
+  claim if succeeds { state.trash.row(entry_id) is none }
+  claim identical(state, State { ..old state, trash: state.trash, last_purged: state.last_purged })
+  claim keeps_other_entries(old state, state, entry_id)
   claim if succeeds and is_valid(old state) { is_valid(state) }
 
   ids = error.found(state.trash.read(entry_id, entry => entry.records.keys()))
   var found = List<Problem>()
-  for id in ids {
-    for other in state.trash.all_with_key(it => it.needed_record, id).keys() {
-      found.push(Problem { problem: :needed_for_restore, record: id, trash_entry: other })
-    }
+  for at, id in ids {
+    invariant found.is_empty() == every done in ids[..at] { not is_needed(state, done) }
+
+    found += entries_needing(state, id)
+      .map(other => Problem { problem: :needed_for_restore, record: id, trash_entry: other })
   }
 
   refuse_if_any(found, :cannot_purge)
@@ -265,4 +293,14 @@ pub fn purge(edit state: State, entry_id: Str) {
   state.last_purged.clear()
   state.last_purged.put(entry_id, ())
   proof if is_valid(old state) { stays_valid(old state, state) }
+}
+
+fn entries_needing(state: State, id: Str) -> List<Text> {
+  claim every entry_id: Text {
+    result.has(entry_id) == (state.trash.row(entry_id) is some(entry) and entry.needs(id))
+  }
+
+  claim result.is_empty() == not is_needed(state, id)
+
+  state.trash.all_with_key(it => it.needed_record, id).keys()
 }

@@ -9,13 +9,13 @@ import ./staying_valid { stays_valid }
 import ./validity { is_valid }
 
 pub fn put_type(edit state: State, name: Str, definition: RecordType) {
-  claim if succeeds and is_valid(old state) { is_valid(state) }
+  claim if succeeds { state.keeps_rules(old state) }
 
   // Live records can be edited to fit a new definition, but those in the trash can't.
   if state.types.get(name) is some(current) {
     for field_name, field in current.fields {
       is_kept = definition.fields.get(field_name)?.kind == field.kind
-      if not is_kept and state.trash.count_by(it => it.field, (name, field_name)) > 0 {
+      if not is_kept and state.trash_uses_field(name, field_name) {
         fail error.conflict(
           "Records in the trash have values that would no longer fit.",
           code: "in_use",
@@ -30,7 +30,7 @@ pub fn put_type(edit state: State, name: Str, definition: RecordType) {
 }
 
 pub fn put_link_type(edit state: State, name: Str, definition: LinkType) {
-  claim if succeeds and is_valid(old state) { is_valid(state) }
+  claim if succeeds { state.keeps_rules(old state) }
 
   if not (state.types.has(definition.from) and state.types.has(definition.to)) {
     fail error.new(422, "Define both types before the link between them.", code: "unknown_type")
@@ -47,7 +47,7 @@ pub fn put_link_type(edit state: State, name: Str, definition: LinkType) {
 }
 
 pub fn remove_type(edit state: State, name: Str) {
-  claim if succeeds and is_valid(old state) { is_valid(state) }
+  claim if succeeds { state.keeps_rules(old state) }
 
   if not state.types.has(name) { fail error.not_found() }
   if state.uses_type(name) {
@@ -62,7 +62,7 @@ pub fn remove_type(edit state: State, name: Str) {
 }
 
 pub fn remove_link_type(edit state: State, name: Str) {
-  claim if succeeds and is_valid(old state) { is_valid(state) }
+  claim if succeeds { state.keeps_rules(old state) }
 
   if not state.link_types.has(name) { fail error.not_found() }
   if state.uses_link_type(name) {

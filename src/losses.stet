@@ -40,3 +40,29 @@ fn is_live(state: State, entry: Entry) -> Bool {
     and entry.group.own_links.all(link => state.links.has(link))
     and entry.group.cleared.all(link => state.links.has(link))
 }
+
+// ## The same rule, for proofs
+
+pub spec fn loses_nothing(before: State, after: State) -> Bool {
+  (every id: Text {
+    if before.records.row(id) is some(record) and after.records.row(id) is none {
+      any entry_id: Text {
+        after.trash.row(entry_id) is some(entry) and identical(entry.records.get(id), some(record))
+      }
+    }
+  })
+    and (every link: Link {
+      if before.has_link(link) and before.has_ends(link) and not after.has_ends(link) {
+        any entry_id: Text {
+          after.trash.row(entry_id) is some(entry) and entry.has_link(link)
+        }
+      }
+    })
+    and every entry_id: Text {
+      if before.trash.row(entry_id) is some(entry) {
+        identical(after.trash.row(entry_id), some(entry))
+          or trash.is_put_back(entry, before, after)
+          or after.last_purged.row(entry_id) is not none
+      }
+    }
+}

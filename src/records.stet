@@ -18,7 +18,7 @@ pub data Changes { values: Map<Name, json.Tree> = Map(), links: Map<Name, List<I
 pub Changes is Json
 
 pub fn create(edit state: State, id: Str, type_name: Str, changes: Changes) {
-  claim if succeeds and is_valid(old state) { is_valid(state) }
+  claim if succeeds { state.keeps_rules(old state) }
 
   if not state.types.has(type_name) { fail error.not_found() }
   state.records.insert(id, Record { type_name, values: Map() })
@@ -28,7 +28,7 @@ pub fn create(edit state: State, id: Str, type_name: Str, changes: Changes) {
 
 pub fn change(edit state: State, id: Str, changes: Changes) {
   claim if succeeds and (old state).is_intact() { state.is_intact() }
-  claim if succeeds and is_valid(old state) { is_valid(state) }
+  claim if succeeds { state.keeps_rules(old state) }
 
   apply(edit state, id, changes)
   proof if is_valid(old state) { stays_valid(old state, state) }

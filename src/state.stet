@@ -4,6 +4,7 @@ import server/saved_state { Tx }
 import server/store
 import ./fit
 import ./losses
+import ./restorable
 import ./schema { LinkType, Name, RecordType }
 import ./trash { Entry }
 import ./validity
@@ -77,6 +78,15 @@ pub TrashIndexes is store.Indexes<Text, Entry> {
       @needed_record.has(id) == (old @needed_record.has(id) or entry.needs(id))
     }
 
+    claim every _, record in entry.records {
+      @type_name.has(record.type_name)
+        and every field, _ in record.values { @field.has((record.type_name, field)) }
+    }
+
+    claim every link: Link {
+      if entry.has_link(link) { @link_name.has(link.name) }
+    }
+
     for id, record in entry.records {
       @record.add_unique(id)
       @type_name.add(record.type_name)
@@ -84,6 +94,7 @@ pub TrashIndexes is store.Indexes<Text, Entry> {
     }
 
     for link in entry.group.links() { @link_name.add(link.name) }
+    prove every link in entry.group.links() { @link_name.has(link.name) }
     for id in entry.needed_records() { @needed_record.add(id) }
   }
 }
@@ -233,18 +244,49 @@ pub fn State.trash_entry_of(self, record_id: Str) -> Text? {
 
 pub fn State.uses_type(self, name: Str) -> Bool {
   claim result or every id: Text { @records.row(id)?.type_name != name }
+  claim result or every entry_id: Text {
+    if @trash.row(entry_id) is some(entry) {
+      every _, record in entry.records { record.type_name != name }
+    }
+  }
 
   @records.count_by(it => it.type_name, name) > 0
     or @trash.count_by(it => it.type_name, name) > 0
     or @link_types.all().values().any(link_type => link_type.from == name or link_type.to == name)
 }
 
+pub fn State.trash_uses_field(self, type_name: Str, field: Str) -> Bool {
+  claim result or every entry_id: Text {
+    if @trash.row(entry_id) is some(entry) {
+      every _, record in entry.records {
+        not (record.type_name == type_name and record.values.has(field))
+      }
+    }
+  }
+
+  @trash.count_by(it => it.field, (type_name, field)) > 0
+}
+
 pub fn State.uses_link_type(self, name: Str) -> Bool {
+  claim result or every entry_id: Text, link: Link {
+    if @trash.row(entry_id) is some(entry) and entry.has_link(link) { link.name != name }
+  }
+
   claim result or every link: Link {
     if @has_link(link) { link.name != name }
   }
 
   @links.count_by(it => it.name, name) > 0 or @trash.count_by(it => it.link_name, name) > 0
+}
+
+// Records go on fitting their definitions, nothing that's deleted is lost, and the trash keeps all
+// that a restore needs.
+pub spec fn State.keeps_rules(self, before: State) -> Bool {
+  losses.loses_nothing(before, self)
+    and if validity.is_valid(before) {
+      validity.is_valid(self)
+        and if restorable.strands_nothing(before) { restorable.strands_nothing(self) }
+    }
 }
 
 pub const database = saved_state.Database<State>.new()
@@ -303,10 +345,10 @@ pub State is saved_state.Stored {
       and losses.keeps_entries(before, after, may_purge: tx.role >= admin_role)
     tx.guard_rule("nothing that's deleted is lost", nothing_is_lost)
 
-    // This never runs. It's proved of every route, including any that's added later.
+    // These never run. They're proved of every route, including any that's added later.
     if not tx.skips_proof {
       proved require if before.is_intact() { after.is_intact() }
-      proved require if validity.is_valid(before) { validity.is_valid(after) }
+      proved require after.keeps_rules(before)
     }
   }
 }

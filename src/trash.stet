@@ -30,7 +30,7 @@ pub fn delete(edit state: State, root: Str, fingerprint: Text?, entry_id: Str, d
   spec doomed = planned.group.reasons
   claim if fails { identical(state, old state) }
   claim if (old state).is_intact() { state.is_intact() }
-  claim if succeeds and is_valid(old state) { is_valid(state) }
+  claim if succeeds { state.keeps_rules(old state) }
   claim keeps_definitions(old state, state) and keeps_other_entries(old state, state, entry_id)
 
   // Nothing else is a reason to refuse.
@@ -108,7 +108,7 @@ fn take_records(edit state: State, ids: [Text]) -> Map<Text, Record> {
 }
 
 // All of the entry's records and links are live, and every other one is as it was.
-spec fn is_put_back(entry: Entry, before: State, after: State) -> Bool {
+pub spec fn is_put_back(entry: Entry, before: State, after: State) -> Bool {
   (every id: Text {
     identical(
       after.records.row(id),
@@ -132,7 +132,7 @@ spec fn is_valid_restore(entry: Entry, before: State, after: State) -> Bool {
 pub fn restore(edit state: State, entry_id: Str) {
   claim if fails { identical(state, old state) }
   claim if (old state).is_intact() { state.is_intact() }
-  claim if succeeds and is_valid(old state) { is_valid(state) }
+  claim if succeeds { state.keeps_rules(old state) }
   claim if succeeds {
     (old state).trash.row(entry_id) is some(entry) and is_put_back(entry, old state, state)
   }
@@ -277,7 +277,7 @@ pub fn purge(edit state: State, entry_id: Str) {
   claim if succeeds { state.trash.row(entry_id) is none }
   claim identical(state, State { ..old state, trash: state.trash, last_purged: state.last_purged })
   claim keeps_other_entries(old state, state, entry_id)
-  claim if succeeds and is_valid(old state) { is_valid(state) }
+  claim if succeeds { state.keeps_rules(old state) }
 
   ids = error.found(state.trash.read(entry_id, entry => entry.records.keys()))
   var found = List<Problem>()

@@ -47,7 +47,7 @@ pub spec fn values_fit(state: State, definition: RecordType, id: Str, record: Re
     }
 }
 
-spec fn has_kind(value: Value, kind: Kind) -> Bool {
+pub spec fn has_kind(value: Value, kind: Kind) -> Bool {
   (value, kind) is (:text(_), :text)
     | (:number(_), :number)
     | (:boolean(_), :boolean)

@@ -22,7 +22,7 @@ pub data Group {
 pub data Plan { group: Group, blockers: List<Link> }
 
 // Whether the link exists, and is set to do this when its target is deleted.
-spec fn does(state: State, link: Link, action: OnDelete) -> Bool {
+pub spec fn does(state: State, link: Link, action: OnDelete) -> Bool {
   state.has_link(link) and state.link_types.row(link.name)?.on_delete == action
 }
 
@@ -35,7 +35,7 @@ spec fn is_closed(state: State, reasons: Map<Text, Reason>) -> Bool {
 
 // No record is taken without a reason. Depths fall along a chain, so it ends at the root, and a
 // circle can't be its own reason.
-spec fn is_justified(state: State, root: Str, reasons: Map<Text, Reason>) -> Bool {
+pub spec fn is_justified(state: State, root: Str, reasons: Map<Text, Reason>) -> Bool {
   every id, reason in reasons {
     match reason.link {
       none => id == root
@@ -150,10 +150,28 @@ fn on_delete(state: State, link: Link) -> OnDelete {
 // Every link that goes with the group, and comes back with it.
 pub fn Group.links(self) -> List<Link> { @own_links + @cleared }
 
+spec fn Group.step_after(self, first: Link?, steps: [Link]) -> Link? {
+  last = steps.last() else return first
+  @reasons.get(last.target)?.link
+}
+
+spec fn Group.follows_reasons(self, first: Link?, steps: [Link]) -> Bool {
+  (steps.is_empty() or steps[0] == first)
+    and (every step in steps { @reasons.has(step.target) })
+    and every i in 1..steps.size { steps[i] == @reasons.get(steps[i - 1].target)?.link }
+}
+
 // Returns `first` and the links that lead on from it toward the root, up to `max_steps` in all.
 pub fn Group.chain(self, first: Link?, max_steps: Size) -> List<Link> {
+  claim result.size <= max_steps and @follows_reasons(first, result)
+  claim result.size == max_steps or @step_after(first, result) is none
+
   var steps = List<Link>(), next = first
   while next is some(link) and steps.size < max_steps {
+    invariant steps.size <= max_steps
+      and @follows_reasons(first, steps)
+      and next == @step_after(first, steps)
+
     steps.push(link)
     next = @reasons[link.target].link
   }

@@ -1,6 +1,6 @@
 // How a reply shows the records that a deletion affects.
 import json { Json }
-import /src/deletion { Group }
+import /src/deletion { Group, does, is_justified }
 import /src/state { Link, Record, State }
 
 // Whole chains would make the preview of a long one quadratic in size.
@@ -17,8 +17,26 @@ pub Affected is Json {
   writes_null = true
 }
 
+// The chain begins with `reason`, and goes on by real links that cascade. Either it reaches the
+// root, or it's marked as cut, is as long as it may be, and ends at another record of the group.
+pub spec fn Affected.explains(self, state: State, group: Group, reason: Link?) -> Bool {
+  last = @chain.last() else return reason is none and not @chain_is_cut
+  @chain[0] == reason
+    and (every i in 1..@chain.size {
+      @chain[i].source == @chain[i - 1].target and does(state, @chain[i], :cascade)
+    })
+    and if @chain_is_cut {
+      @chain.size == 8 and last.target != group.root and group.reasons.has(last.target)
+    } else {
+      last.target == group.root
+    }
+}
+
 // `reason` is the link by which the deletion reaches the record, or none for the root.
 pub fn affected(state: State, group: Group, id: Str, record: Record, reason: Link?) -> Affected {
+  claim result.id == id and result.type_name == record.type_name
+  claim if is_justified(state, group.root, group.reasons) { result.explains(state, group, reason) }
+
   chain = group.chain(reason, max_chain_steps)
   Affected {
     id,

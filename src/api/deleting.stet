@@ -26,19 +26,51 @@ data Preview is Json {
 }
 
 fn preview(_: SignedIn<Text>, request: Request, id: Str) -> Preview {
-  database.read(request, state => {
-    if not state.records.has(id) { fail error.not_found() }
-    plan = deletion.plan(state, id)
-    limits.check_size(state, plan)
-    deletion.Plan { group, blockers } = plan
-    Preview {
-      can_delete: blockers.is_empty(),
-      fingerprint: group.fingerprint(),
-      deleted: group.reasons.map((member, reason) => describe(state, group, member, reason.link)),
-      cleared: group.cleared.map(link => describe(state, group, link.source, link)),
-      blockers: blockers.map(link => describe(state, group, link.source, link)),
-    }
-  })
+  database.read(request, state => preview_of(state, id))
+}
+
+// Shows the very plan that `trash.delete` is proved to carry out.
+fn preview_of(state: State, id: Str) -> Preview {
+  spec planned = deletion.plan(state, id)
+  claim succeeds
+    == (state.records.row(id) is not none and limits.is_within(state, planned, limits.Limits {}))
+  claim if succeeds {
+    result.can_delete == planned.blockers.is_empty()
+      and result.fingerprint == planned.group.fingerprint()
+  }
+
+  claim if succeeds { shows_records(state, planned.group, result.deleted) }
+  claim if succeeds {
+    shows_links(state, planned.group, result.cleared, planned.group.cleared)
+  }
+
+  claim if succeeds {
+    shows_links(state, planned.group, result.blockers, planned.blockers)
+  }
+
+  if not state.records.has(id) { fail error.not_found() }
+  plan = deletion.plan(state, id)
+  limits.check_size(state, plan)
+  deletion.Plan { group, blockers } = plan
+  Preview {
+    can_delete: blockers.is_empty(),
+    fingerprint: group.fingerprint(),
+    deleted: group.reasons.map((member, reason) => describe(state, group, member, reason.link)),
+    cleared: group.cleared.map(link => describe(state, group, link.source, link)),
+    blockers: blockers.map(link => describe(state, group, link.source, link)),
+  }
+}
+
+spec fn shows_records(state: State, group: Group, shown: [Affected]) -> Bool {
+  shown.size == group.reasons.size and every i, member in group.reasons.entry_list() {
+    shown[i].id == member.key and shown[i].explains(state, group, member.value.link)
+  }
+}
+
+spec fn shows_links(state: State, group: Group, shown: [Affected], links: [Link]) -> Bool {
+  shown.size == links.size and every i, link in links {
+    shown[i].id == link.source and shown[i].explains(state, group, link)
+  }
 }
 
 fn describe(state: State, group: Group, id: Str, reason: Link?) -> Affected {

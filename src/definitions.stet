@@ -9,6 +9,7 @@ import ./staying_valid { stays_valid }
 import ./validity { is_valid }
 
 pub fn put_type(edit state: State, name: Str, definition: RecordType) {
+  claim identical(state, State { ..old state, types: state.types })
   claim if succeeds { state.keeps_rules(old state) }
 
   // Live records can be edited to fit a new definition, but those in the trash can't.
@@ -30,6 +31,7 @@ pub fn put_type(edit state: State, name: Str, definition: RecordType) {
 }
 
 pub fn put_link_type(edit state: State, name: Str, definition: LinkType) {
+  claim identical(state, State { ..old state, link_types: state.link_types })
   claim if succeeds { state.keeps_rules(old state) }
 
   if not (state.types.has(definition.from) and state.types.has(definition.to)) {
@@ -47,6 +49,7 @@ pub fn put_link_type(edit state: State, name: Str, definition: LinkType) {
 }
 
 pub fn remove_type(edit state: State, name: Str) {
+  claim identical(state, State { ..old state, types: state.types })
   claim if succeeds { state.keeps_rules(old state) }
 
   if not state.types.has(name) { fail error.not_found() }
@@ -62,6 +65,7 @@ pub fn remove_type(edit state: State, name: Str) {
 }
 
 pub fn remove_link_type(edit state: State, name: Str) {
+  claim identical(state, State { ..old state, link_types: state.link_types })
   claim if succeeds { state.keeps_rules(old state) }
 
   if not state.link_types.has(name) { fail error.not_found() }

@@ -279,10 +279,23 @@ pub fn State.uses_link_type(self, name: Str) -> Bool {
   @links.count_by(it => it.name, name) > 0 or @trash.count_by(it => it.link_name, name) > 0
 }
 
-// Records go on fitting their definitions, nothing that's deleted is lost, and the trash keeps all
-// that a restore needs.
+// A record outlives one that it points at only if that link is set to clear.
+spec fn State.obeys_on_delete(self, before: State) -> Bool {
+  every link: Link {
+    if before.has_link(link)
+        and before.has_ends(link)
+        and @records.row(link.source) is not none
+        and @records.row(link.target) is none {
+      before.link_types.row(link.name)?.on_delete == :clear
+    }
+  }
+}
+
+// No deletion gets past a link or loses anything, records go on fitting their definitions, and the
+// trash keeps all that a restore needs.
 pub spec fn State.keeps_rules(self, before: State) -> Bool {
-  losses.loses_nothing(before, self)
+  @obeys_on_delete(before)
+    and losses.loses_nothing(before, self)
     and if validity.is_valid(before) {
       validity.is_valid(self)
         and if restorable.strands_nothing(before) { restorable.strands_nothing(self) }

@@ -3,13 +3,26 @@
 import json { Json }
 import random
 import server/scenarios { Reply, TestClient, kill, start }
-import ./scenes { log_in, post_record, put_link, put_type, set_targets, set_values, with_server }
+import ./scenes { log_in, post_record, put_type, set_targets, set_values, with_server }
 
 const node_count = 5
 
 type Node = Int where 0 <= it < node_count
-type Code = red | blue
+type Code = Int where 0 <= it <= node_count  // Every node can have its own, with one to spare.
 
+// The definition of the one field, `code`.
+data FieldRule is Json { kind: Text = "text", required: Bool = false, unique: Bool = true }
+
+data LinkRule is Json {
+  from: Text = "node",
+  to: Text = "node",
+  on_delete: Text,
+  min_targets: Int = 0,
+  max_targets: Int? = none,
+  max_sources: Int? = none,
+}
+
+// Each link's definition at the start of a walk.
 table Relation | on_delete: Str | max_targets: Int | max_sources: Int {
   owner        | "cascade"      | 1                | 9
   part_of      | "cascade"      | 9                | 2
@@ -18,32 +31,71 @@ table Relation | on_delete: Str | max_targets: Int | max_sources: Int {
   partner      | "clear"        | 1                | 1
 }
 
+fn Relation.first_rule(self) -> LinkRule {
+  LinkRule { on_delete: @on_delete, max_targets: @max_targets, max_sources: @max_sources }
+}
+
 data Edge { source: Node, relation: Relation, target: Node }
 data Bundle { id: Text, nodes: List<Node>, edges: List<Edge> }
 
+// A definition that's none has been removed.
 data Model {
+  field: FieldRule? = FieldRule {},
+  rules: List<LinkRule?>,  // by relation
   live: List<Node>,
   codes: List<Code?>,  // by node, whether or not it's live
   edges: List<Edge> = [],
   trash: List<Bundle> = [],
 }
 
-fn Model.is_valid(self) -> Bool {
-  are_unique = Code.all.all(code => @live.count(node => @codes[node] == code) <= 1)
-  are_unique and @edges.all(edge => {
-    alike = @edges.filter(other => other.relation == edge.relation)
-    @live.has(edge.source)
-      and @live.has(edge.target)
-      and alike.count(other => other.source == edge.source) <= edge.relation.max_targets
-      and alike.count(other => other.target == edge.target) <= edge.relation.max_sources
+fn Model.targets(self, source: Node, relation: Relation) -> List<Node> {
+  @edges
+    .filter(edge => edge.source == source and edge.relation == relation)
+    .map(edge => edge.target)
+}
+
+fn Model.on_delete(self, edge: Edge) -> Text? { @rules[Int(edge.relation)]?.on_delete }
+
+fn Model.has_no_codes(self) -> Bool { @codes.all(code => code is none) }
+
+fn Model.codes_fit(self) -> Bool {
+  field = @field else return @has_no_codes()
+  @live.all(node => match @codes[node] {
+    none => not field.required
+    some(code) => not field.unique or @live.count(other => @codes[other] == code) == 1
   })
+}
+
+fn Model.edges_fit(self, relation: Relation) -> Bool {
+  edges = @edges.filter(edge => edge.relation == relation)
+  rule = @rules[Int(relation)] else return edges.is_empty()
+    and @trash.all(bundle => bundle.edges.all(edge => edge.relation != relation))
+
+  @live.all(node => {
+    targets = edges.count(edge => edge.source == node)
+    sources = edges.count(edge => edge.target == node)
+    rule.min_targets <= targets <= (rule.max_targets else targets)
+      and sources <= (rule.max_sources else sources)
+  })
+}
+
+fn Model.is_valid(self) -> Bool {
+  @codes_fit()
+    and Relation.all.all(relation => @edges_fit(relation))
+    and @edges.all(edge => @live.has(edge.source) and @live.has(edge.target))
+}
+
+// A code as JSON, in the kind that its field has now.
+fn Model.written(self, code: Code?) -> Text {
+  number = code else return "null"
+  if @field?.kind == "number" { "{number}" } else { json.quote("{number}") }
 }
 
 fn Model.doomed(self, root: Node) -> List<Node> {
   var nodes: List<Node> = [root]
   for _ in 0..node_count {
     for edge in @edges {
-      if edge.relation.on_delete == "cascade" and nodes.has(edge.target) {
+      if @on_delete(edge) == "cascade" and nodes.has(edge.target) {
         _ = nodes.push_unique(edge.source)
       }
     }
@@ -54,9 +106,7 @@ fn Model.doomed(self, root: Node) -> List<Node> {
 
 fn Model.edges_into(self, nodes: [Node], on_delete: Str) -> List<Edge> {
   @edges.filter(
-    edge => edge.relation.on_delete == on_delete
-      and nodes.has(edge.target)
-      and not nodes.has(edge.source)
+    edge => @on_delete(edge) == on_delete and nodes.has(edge.target) and not nodes.has(edge.source)
   )
 }
 
@@ -73,7 +123,7 @@ data Preview is Json {
   blockers: List<Shown>,
 }
 
-data Listed is Json { id: Text, values: Map<Text, Text>, links: Map<Text, List<Text>> }
+data Listed is Json { id: Text, values: Map<Text, json.Tree>, links: Map<Text, List<Text>> }
 data Listing is Json { records: List<Listed> }
 
 fn Served.node(self, id: Str) -> Node { @ids.find(id) else panic("the server made up an id") }
@@ -93,8 +143,8 @@ fn expect_same_records(served: Served, model: Model) {
 
   var edges = List<Edge>()
   for record in records {
-    expect record.values.get("code")
-      == model.codes[served.node(record.id)].map(code => "{code.name}")
+    expect (record.values.get("code").map(value => value.json()) else "null")
+      == model.written(model.codes[served.node(record.id)])
     for link, targets in record.links {
       edges += targets.map(target => served.edge(Step { source: record.id, link, target }))
     }
@@ -109,7 +159,7 @@ fn expect_chain(served: Served, model: Model, shown: Shown, root: Node, first_on
   for position, step in shown.chain {
     edge = served.edge(step)
     expect edge.source == at and model.edges.has(edge)
-    expect edge.relation.on_delete == if position == 0 { first_on_delete } else { "cascade" }
+    expect model.on_delete(edge) == if position == 0 { first_on_delete } else { "cascade" }
     at = edge.target
   }
 
@@ -150,42 +200,96 @@ fn preview_and_delete(served: Served, edit model: Model, root: Node) {
 }
 
 // Every other change succeeds exactly when it leaves the model valid.
-fn expect_if_valid(reply: Reply, refusal: Int, edit model: Model, take next: Model) {
-  expect reply.status() == if next.is_valid() { 200 } else { refusal }
+fn expect_if_valid(
+  reply: Reply,
+  refusal: Int,
+  edit model: Model,
+  take next: Model,
+  success: Int = 200,
+) {
+  expect reply.status() == if next.is_valid() { success } else { refusal }
   if next.is_valid() { model = next }
 }
 
-type Action = toggle(Edge) | set_code(Node, Code?) | delete(Node) | restore(Node) | crash
+fn toggle(served: Served, edit model: Model, edge: Edge) {
+  var next = copy model
+  if next.edges.find(edge) is some(at) { _ = next.edges.remove(at) } else { next.edges.push(edge) }
+  targets = next.targets(edge.source, edge.relation).map(node => served.ids[node])
+  reply = set_targets(served.client, served.ids[edge.source], edge.relation.name, targets)
+  expect_if_valid(reply, 422, edit model, next)
+}
+
+fn set_code(served: Served, edit model: Model, node: Node, code: Code?) {
+  reply = set_values(served.client, served.ids[node], "\{\"code\":{model.written(code)}}")
+  if model.field is none {
+    expect reply.status() == 422
+    return
+  }
+
+  var next = copy model
+  next.codes[node] = code
+  expect_if_valid(reply, 422, edit model, next)
+}
+
+fn restore(served: Served, edit model: Model, position: Size) {
+  var next = copy model
+  bundle = next.trash.remove(position)
+  next.live += bundle.nodes
+  next.edges += bundle.edges
+  expect_if_valid(served.client.post("/trash/{bundle.id}/restore", ""), 409, edit model, next)
+}
+
+fn define_field(served: Served, edit model: Model, field: FieldRule?) {
+  fields = if field is some(rule) { json.object().put("code", rule) } else { json.object() }
+  reply = put_type(served.client, "node", fields.finish())
+  if field?.kind != model.field?.kind and not model.has_no_codes() {
+    expect reply.status() == 409
+    return
+  }
+
+  expect_if_valid(reply, 409, edit model, Model { ..model, field })
+}
+
+fn define_link(served: Served, edit model: Model, relation: Relation, rule: LinkRule?) {
+  path = "/links/{relation.name}"
+  is_defined = model.rules[Int(relation)] is not none
+  var next = copy model
+  next.rules[Int(relation)] = rule
+  if rule is not some(sent) {
+    expect_if_valid(
+      served.client.delete(path),
+      409,
+      edit model,
+      next,
+      if is_defined { 204 } else { 404 },
+    )
+  } else if sent.on_delete == "clear" and sent.min_targets > 0 {
+    expect served.client.put(path, json.encode(sent)).status() == 400
+  } else {
+    reply = served.client.put(path, json.encode(sent))
+    expect_if_valid(reply, 409, edit model, next, if is_defined { 200 } else { 201 })
+  }
+}
+
+type Action =
+  | toggle(Edge)
+  | set_code(Node, Code?)
+  | delete(Node)
+  | restore(Size)
+  | define_field(FieldRule?)
+  | define_link(Relation, LinkRule?)
+  | crash
 
 fn act(served: Served, edit model: Model, action: Action) {
-  var next = copy model
   match action {
-    :toggle(edge) => if model.live.has(edge.source) {
-      if next.edges.find(edge) is some(at) {
-        _ = next.edges.remove(at)
-      } else {
-        next.edges.push(edge)
-      }
-
-      kept =
-        next.edges.filter(other => other.source == edge.source and other.relation == edge.relation)
-      targets = kept.map(other => served.ids[other.target])
-      reply = set_targets(served.client, served.ids[edge.source], edge.relation.name, targets)
-      expect_if_valid(reply, 422, edit model, next)
-    }
-    :set_code(node, code) => if model.live.has(node) {
-      next.codes[node] = code
-      value = if code is some(chosen) { json.quote(chosen.name) } else { "null" }
-      reply = set_values(served.client, served.ids[node], "\{\"code\":{value}}")
-      expect_if_valid(reply, 422, edit model, next)
-    }
+    :toggle(edge) => if model.live.has(edge.source) { toggle(served, edit model, edge) }
+    :set_code(node, code) => if model.live.has(node) { set_code(served, edit model, node, code) }
     :delete(node) => preview_and_delete(served, edit model, node)
     :restore(choice) => if not model.trash.is_empty() {
-      bundle = next.trash.remove(choice % model.trash.size)
-      next.live += bundle.nodes
-      next.edges += bundle.edges
-      expect_if_valid(served.client.post("/trash/{bundle.id}/restore", ""), 409, edit model, next)
+      restore(served, edit model, choice % model.trash.size)
     }
+    :define_field(field) => define_field(served, edit model, field)
+    :define_link(relation, rule) => define_link(served, edit model, relation, rule)
     :crash => {
       kill()
       start([])
@@ -195,20 +299,66 @@ fn act(served: Served, edit model: Model, action: Action) {
   expect_same_records(served, model)
 }
 
+// ## Choosing what to do
+
+fn pick<T: Copy>(edit rng: random.Rng, choices: [T]) -> T { choices[rng.below(choices.size)] }
+
+fn any_link_rule(edit rng: random.Rng) -> LinkRule {
+  LinkRule {
+    on_delete: pick(edit rng, ["block", "cascade", "clear"]),
+    min_targets: pick(edit rng, [0, 0, 1]),
+    max_targets: pick<Int?>(edit rng, [none, 1, 2]),
+    max_sources: pick<Int?>(edit rng, [none, 1, 2]),
+  }
+}
+
+// Chance alone would seldom have every record fit a stricter definition. So these edit the records
+// first, as an administrator would.
+fn require_code(model: Model) -> List<Action> {
+  kind = model.field?.kind else "text"
+  model.live.map(node => Action.set_code(node, node))
+    + [:define_field(FieldRule { kind, required: true })]
+}
+
+fn drop_code(model: Model, field: FieldRule?) -> List<Action> {
+  model.live.map(node => Action.set_code(node, none)) + [:define_field(field)]
+}
+
+fn require_link(edit rng: random.Rng, model: Model, relation: Relation) -> List<Action> {
+  var actions = List<Action>()
+  for source in model.live.filter(node => model.targets(node, relation).is_empty()) {
+    actions.push(:toggle(Edge { source, relation, target: pick(edit rng, model.live) }))
+  }
+
+  rule = LinkRule { on_delete: pick(edit rng, ["block", "cascade"]), min_targets: 1 }
+  actions + [:define_link(relation, rule)]
+}
+
 // Generated lists are mostly short and sparse, and missed planted bugs. So a run is a long walk,
 // weighted to keep most records live and linked.
-fn choose_action(edit rng: random.Rng, model: Model) -> Action {
+fn choose_actions(edit rng: random.Rng, model: Model) -> List<Action> {
   node = rng.below(node_count)
-  match rng.below(100) {
-    0..=39 => {
-      relation = Relation.all[rng.below(Relation.all.size)]
-      :toggle(Edge { source: node, relation, target: rng.below(node_count) })
-    }
-    40..=54 if rng.choice(model.edges) is some(edge) => :toggle(edge)
-    55..=64 => :set_code(node, if rng.below(2) == 0 { none } else { Code.all[rng.below(2)] })
-    65..=76 => :delete(node)
-    77 => :crash
-    else => :restore(node)
+  relation = pick(edit rng, Relation.all)
+  field = FieldRule {
+    kind: pick(edit rng, ["text", "text", "number"]),
+    required: rng.below(4) == 0,
+    unique: rng.below(3) > 0,
+  }
+
+  match rng.below(120) {
+    0..=39 => [:toggle(Edge { source: node, relation, target: rng.below(node_count) })]
+    40..=54 if rng.choice(model.edges) is some(edge) => [:toggle(edge)]
+    55..=64 => [:set_code(node, if rng.below(3) == 0 { none } else { rng.below(node_count + 1) })]
+    65..=76 => [:delete(node)]
+    77 => [:crash]
+    78..=82 => [:define_field(field)]
+    83 => require_code(model)
+    84 => drop_code(model, if rng.below(2) == 0 { none } else { field })
+    85..=87 => [:define_link(relation, any_link_rule(edit rng))]
+    88..=93 => [:define_link(relation, relation.first_rule())]
+    94..=95 => [:define_link(relation, none)]
+    96 => require_link(edit rng, model, relation)
+    else => [:restore(node)]
   }
 }
 
@@ -218,8 +368,7 @@ test "the server agrees with a plain model" (seed: Int) with scenarios {
     client = log_in("admin")
     expect put_type(client, "node", `{"code":{"kind":"text","unique":true}}`).status() == 201
     for relation in Relation.all {
-      limits = "\"max_targets\":{relation.max_targets},\"max_sources\":{relation.max_sources}"
-      expect put_link(client, relation.name, "node", "node", relation.on_delete, limits).status()
+      expect client.put("/links/{relation.name}", json.encode(relation.first_rule())).status()
         == 201
     }
 
@@ -228,8 +377,15 @@ test "the server agrees with a plain model" (seed: Int) with scenarios {
       ids: List.filled_by(node_count, _ => post_record(client, "node", `{}`).text_at("id")),
     }
 
-    var model = Model { live: [0, 1, 2, 3, 4], codes: [none, none, none, none, none] }
+    var model = Model {
+      rules: Relation.all.map(relation => some(relation.first_rule())),
+      live: [0, 1, 2, 3, 4],
+      codes: [none, none, none, none, none],
+    }
+
     var rng = random.new(seed)
-    for _ in 0..250 { act(served, edit model, choose_action(edit rng, model)) }
+    for _ in 0..300 {
+      for action in choose_actions(edit rng, model) { act(served, edit model, action) }
+    }
   })
 }

@@ -56,6 +56,10 @@ fn Model.targets(self, source: Node, relation: Relation) -> List<Node> {
 
 fn Model.on_delete(self, edge: Edge) -> Text? { @rules[Int(edge.relation)]?.on_delete }
 
+fn Model.is_purged(self, node: Node) -> Bool {
+  not @live.has(node) and not @trash.any(bundle => bundle.nodes.has(node))
+}
+
 fn Model.has_no_codes(self) -> Bool { @codes.all(code => code is none) }
 
 fn Model.codes_fit(self) -> Bool {
@@ -125,6 +129,8 @@ data Preview is Json {
 
 data Listed is Json { id: Text, values: Map<Text, json.Tree>, links: Map<Text, List<Text>> }
 data Listing is Json { records: List<Listed> }
+data Summary is Json { id: Text, deleted_count: Int, cleared_count: Int }
+data Trash is Json { entries: List<Summary> }
 
 fn Served.node(self, id: Str) -> Node { @ids.find(id) else panic("the server made up an id") }
 
@@ -151,6 +157,15 @@ fn expect_same_records(served: Served, model: Model) {
   }
 
   expect same_items(edges, model.edges)
+}
+
+fn expect_same_trash(served: Served, model: Model) {
+  entries = json.decode<Trash>(served.client.get("/trash").body).entries
+  expect entries.reversed() == model.trash.map(bundle => Summary {
+    id: bundle.id,
+    deleted_count: bundle.nodes.size,
+    cleared_count: bundle.edges.count(edge => not bundle.nodes.has(edge.source)),
+  })
 }
 
 // A chain has to follow real links from the record to the root, and cascade after its first step.
@@ -239,6 +254,41 @@ fn restore(served: Served, edit model: Model, position: Size) {
   expect_if_valid(served.client.post("/trash/{bundle.id}/restore", ""), 409, edit model, next)
 }
 
+// An entry stays while a link in another one leads to or from one of its records.
+fn purge(served: Served, edit model: Model, position: Size) {
+  var next = copy model
+  bundle = next.trash.remove(position)
+  is_needed = next.trash.any(
+    other => other.edges.any(edge => bundle.nodes.has(edge.source) or bundle.nodes.has(edge.target))
+  )
+  status = served.client.delete("/trash/{bundle.id}").status()
+  expect status == if is_needed { 409 } else { 204 }
+  expect position > 0 or status == 204  // The oldest can always go.
+  if is_needed { return }
+
+  for node in bundle.nodes { next.codes[node] = none }
+  model = next
+}
+
+// Gives a purged node a new record, which points at `target` by each link that's required.
+fn create(edit served: Served, edit model: Model, node: Node, code: Code?, target: Node) {
+  var next = copy model, links = json.object()
+  values = if model.field is none { `{}` } else { "\{\"code\":{model.written(code)}}" }
+  next.live.push(node)
+  next.codes[node] = if model.field is none { none } else { code }
+  for relation in Relation.all {
+    if model.live.has(target) and model.rules[Int(relation)]?.min_targets == 1 {
+      next.edges.push(Edge { source: node, relation, target })
+      links = links.put(relation.name, [served.ids[target]])
+    }
+  }
+
+  reply =
+    served.client.post("/types/node/records", "\{\"values\":{values},\"links\":{links.finish()}}")
+  expect_if_valid(reply, 422, edit model, next, 201)
+  if reply.status() == 201 { served.ids[node] = reply.text_at("id") }
+}
+
 fn define_field(served: Served, edit model: Model, field: FieldRule?) {
   fields = if field is some(rule) { json.object().put("code", rule) } else { json.object() }
   reply = put_type(served.client, "node", fields.finish())
@@ -276,17 +326,25 @@ type Action =
   | set_code(Node, Code?)
   | delete(Node)
   | restore(Size)
+  | purge(Size)
+  | create(Node, Code?, Node)
   | define_field(FieldRule?)
   | define_link(Relation, LinkRule?)
   | crash
 
-fn act(served: Served, edit model: Model, action: Action) {
+fn act(edit served: Served, edit model: Model, action: Action) {
   match action {
     :toggle(edge) => if model.live.has(edge.source) { toggle(served, edit model, edge) }
     :set_code(node, code) => if model.live.has(node) { set_code(served, edit model, node, code) }
     :delete(node) => preview_and_delete(served, edit model, node)
     :restore(choice) => if not model.trash.is_empty() {
       restore(served, edit model, choice % model.trash.size)
+    }
+    :purge(choice) => if not model.trash.is_empty() {
+      purge(served, edit model, choice % model.trash.size)
+    }
+    :create(node, code, target) => if model.is_purged(node) {
+      create(edit served, edit model, node, code, target)
     }
     :define_field(field) => define_field(served, edit model, field)
     :define_link(relation, rule) => define_link(served, edit model, relation, rule)
@@ -297,6 +355,7 @@ fn act(served: Served, edit model: Model, action: Action) {
   }
 
   expect_same_records(served, model)
+  if action is :delete(_) | :restore(_) | :purge(_) | :crash { expect_same_trash(served, model) }
 }
 
 // ## Choosing what to do
@@ -345,10 +404,11 @@ fn choose_actions(edit rng: random.Rng, model: Model) -> List<Action> {
     unique: rng.below(3) > 0,
   }
 
-  match rng.below(120) {
+  code: Code? = if rng.below(3) == 0 { none } else { rng.below(node_count + 1) }
+  match rng.below(130) {
     0..=39 => [:toggle(Edge { source: node, relation, target: rng.below(node_count) })]
     40..=54 if rng.choice(model.edges) is some(edge) => [:toggle(edge)]
-    55..=64 => [:set_code(node, if rng.below(3) == 0 { none } else { rng.below(node_count + 1) })]
+    55..=64 => [:set_code(node, code)]
     65..=76 => [:delete(node)]
     77 => [:crash]
     78..=82 => [:define_field(field)]
@@ -358,6 +418,8 @@ fn choose_actions(edit rng: random.Rng, model: Model) -> List<Action> {
     88..=93 => [:define_link(relation, relation.first_rule())]
     94..=95 => [:define_link(relation, none)]
     96 => require_link(edit rng, model, relation)
+    97..=100 => [:purge(node)]
+    101..=106 => List.filled_by(node_count, purged => Action.create(purged, code, node))
     else => [:restore(node)]
   }
 }
@@ -372,7 +434,7 @@ test "the server agrees with a plain model" (seed: Int) with scenarios {
         == 201
     }
 
-    served = Served {
+    var served = Served {
       client,
       ids: List.filled_by(node_count, _ => post_record(client, "node", `{}`).text_at("id")),
     }
@@ -385,7 +447,7 @@ test "the server agrees with a plain model" (seed: Int) with scenarios {
 
     var rng = random.new(seed)
     for _ in 0..300 {
-      for action in choose_actions(edit rng, model) { act(served, edit model, action) }
+      for action in choose_actions(edit rng, model) { act(edit served, edit model, action) }
     }
   })
 }

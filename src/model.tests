@@ -1,14 +1,14 @@
 // Compares the server with a slow model that's written from SPEC.md and NOTES.md, and calls none of
-// the server's code. There are few records, so that circles and clashes are common.
+// the server's code.
 import json { Json }
 import random
 import server/scenarios { Reply, TestClient, kill, start }
 import ./scenes { log_in, post_record, put_type, set_targets, set_values, with_server }
 
-const node_count = 5
+const max_nodes = 12
 
-type Node = Int where 0 <= it < node_count
-type Code = Int where 0 <= it <= node_count  // Every node can have its own, with one to spare.
+type Node = Int where 0 <= it < max_nodes
+type Code = Int where 0 <= it <= max_nodes
 
 // The definition of the one field, `code`.
 data FieldRule is Json { kind: Text = "text", required: Bool = false, unique: Bool = true }
@@ -97,7 +97,7 @@ fn Model.written(self, code: Code?) -> Text {
 
 fn Model.doomed(self, root: Node) -> List<Node> {
   var nodes: List<Node> = [root]
-  for _ in 0..node_count {
+  for _ in 0..max_nodes {
     for edge in @edges {
       if @on_delete(edge) == "cascade" and nodes.has(edge.target) {
         _ = nodes.push_unique(edge.source)
@@ -114,13 +114,18 @@ fn Model.edges_into(self, nodes: [Node], on_delete: Str) -> List<Edge> {
   )
 }
 
-// The server, and the id that it gave each node.
-data Served { client: TestClient, ids: List<Text> }
+// The server, the id that it gave each node, and the last preview of each that a client has kept.
+data Served { client: TestClient, ids: List<Text>, kept: Map<Node, Kept> = Map() }
+
+// This has ids and not nodes, since a purged node comes back as another record.
+data Damage { deleted: List<Text>, cleared: List<Step> }
+data Kept { fingerprint: Text, damage: Damage }
 
 data Step is Json { source: Text, link: Text, target: Text }
-data Shown is Json { id: Text, chain: List<Step> }
+data Shown is Json { id: Text, chain: List<Step>, chain_is_cut: Bool }
 
 data Preview is Json {
+  can_delete: Bool,
   fingerprint: Text,
   deleted: List<Shown>,
   cleared: List<Shown>,
@@ -168,45 +173,93 @@ fn expect_same_trash(served: Served, model: Model) {
   })
 }
 
-// A chain has to follow real links from the record to the root, and cascade after its first step.
-fn expect_chain(served: Served, model: Model, shown: Shown, root: Node, first_on_delete: Str) {
-  var at = served.node(shown.id)
-  for position, step in shown.chain {
-    edge = served.edge(step)
-    expect edge.source == at and model.edges.has(edge)
-    expect model.on_delete(edge) == if position == 0 { first_on_delete } else { "cascade" }
-    at = edge.target
+// Reads a chain as a client would. One that's cut after 8 links goes on in its last target's entry.
+fn whole_chain(preview: Preview, shown: Shown) -> List<Step> {
+  var steps = copy shown.chain, part = copy shown
+  while part.chain_is_cut {
+    expect part.chain.size == 8 and steps.size <= max_nodes
+    target = copy part.chain[7].target
+    part = preview.deleted.first_where(other => other.id == target)
+      else panic("a cut chain leads nowhere")
+    expect not part.chain.is_empty()
+    steps += part.chain
   }
 
-  expect at == root
+  expect part.chain.size <= 8
+  steps
 }
 
-fn preview_and_delete(served: Served, edit model: Model, root: Node) {
-  path = "/records/{served.ids[root]}"
-  if not model.live.has(root) {
-    expect served.client.get("{path}/deletion").status() == 404
-      and served.client.delete(path).status() == 404
-    return
+// A chain has to follow real links from the record to the root, and cascade after its first step.
+fn expect_chains(served: Served, model: Model, preview: Preview, root: Node) {
+  for (list, first_on_delete) in [
+    (preview.deleted, "cascade"),
+    (preview.cleared, "clear"),
+    (preview.blockers, "block"),
+  ] {
+    for shown in list {
+      var at = served.node(shown.id)
+      for position, step in whole_chain(preview, shown) {
+        edge = served.edge(step)
+        expect edge.source == at and model.edges.has(edge)
+        expect model.on_delete(edge) == if position == 0 { first_on_delete } else { "cascade" }
+        at = edge.target
+      }
+
+      expect at == root
+    }
   }
+}
+
+fn damage(served: Served, model: Model, root: Node) -> Damage {
+  nodes = model.doomed(root)
+  Damage {
+    deleted: nodes.map(node => served.ids[node]),
+    cleared: model.edges_into(nodes, "clear").map(edge => Step {
+      source: served.ids[edge.source],
+      link: edge.relation.name,
+      target: served.ids[edge.target],
+    }),
+  }
+}
+
+fn preview(edit served: Served, model: Model, root: Node) {
+  reply = served.client.get("/records/{served.ids[root]}/deletion")
+  expect reply.status() == if model.live.has(root) { 200 } else { 404 }
+  if not model.live.has(root) { return }
 
   nodes = model.doomed(root)
-  preview = json.decode<Preview>(served.client.get("{path}/deletion").body)
-  expect same_items(preview.deleted.map(shown => served.node(shown.id)), nodes)
+  shown = json.decode<Preview>(reply.body)
+  blockers = model.edges_into(nodes, "block")
+  expect same_items(shown.deleted.map(entry => served.node(entry.id)), nodes)
   expect same_items(
-    preview.cleared.map(shown => served.edge(shown.chain[0])),
+    shown.cleared.map(entry => served.edge(entry.chain[0])),
     model.edges_into(nodes, "clear"),
   )
-  expect same_items(
-    preview.blockers.map(shown => served.edge(shown.chain[0])),
-    model.edges_into(nodes, "block"),
-  )
-  for shown in preview.deleted { expect_chain(served, model, shown, root, "cascade") }
-  for shown in preview.cleared { expect_chain(served, model, shown, root, "clear") }
-  for shown in preview.blockers { expect_chain(served, model, shown, root, "block") }
+  expect same_items(shown.blockers.map(entry => served.edge(entry.chain[0])), blockers)
+  expect shown.can_delete == blockers.is_empty()
+  expect_chains(served, model, shown, root)
+  served.kept[root] = Kept { fingerprint: shown.fingerprint, damage: damage(served, model, root) }
+}
 
-  reply = served.client.delete("{path}?fingerprint={preview.fingerprint}")
-  expect reply.status() == if preview.blockers.is_empty() { 200 } else { 409 }
-  if reply.status() == 200 {
+fn Damage.is_same_as(self, other: Damage) -> Bool {
+  same_items(@deleted, other.deleted) and same_items(@cleared, other.cleared)
+}
+
+// Sends the fingerprint of the last preview, however old, or none if there hasn't been one.
+fn delete(edit served: Served, edit model: Model, root: Node) {
+  kept = served.kept.swap_remove(root)
+  query = if kept is some(old_preview) { "?fingerprint={old_preview.fingerprint}" } else { "" }
+  reply = served.client.delete("/records/{served.ids[root]}{query}")
+  nodes = model.doomed(root)
+  if not model.live.has(root) {
+    expect reply.status() == 404
+  } else if not model.edges_into(nodes, "block").is_empty() {
+    expect reply.status() == 409 and reply.text_at("error") == "blocked"
+  } else if kept is some(old_preview)
+      and not old_preview.damage.is_same_as(damage(served, model, root)) {
+    expect reply.status() == 409 and reply.text_at("error") == "stale_preview"
+  } else {
+    expect reply.status() == 200
     edges = model.edges.filter(edge => nodes.has(edge.source) or nodes.has(edge.target))
     model.live.retain(node => not nodes.has(node))
     model.edges.retain(edge => not edges.has(edge))
@@ -324,6 +377,7 @@ fn define_link(served: Served, edit model: Model, relation: Relation, rule: Link
 type Action =
   | toggle(Edge)
   | set_code(Node, Code?)
+  | preview(Node)
   | delete(Node)
   | restore(Size)
   | purge(Size)
@@ -336,7 +390,8 @@ fn act(edit served: Served, edit model: Model, action: Action) {
   match action {
     :toggle(edge) => if model.live.has(edge.source) { toggle(served, edit model, edge) }
     :set_code(node, code) => if model.live.has(node) { set_code(served, edit model, node, code) }
-    :delete(node) => preview_and_delete(served, edit model, node)
+    :preview(node) => preview(edit served, model, node)
+    :delete(node) => delete(edit served, edit model, node)
     :restore(choice) => if not model.trash.is_empty() {
       restore(served, edit model, choice % model.trash.size)
     }
@@ -396,6 +451,7 @@ fn require_link(edit rng: random.Rng, model: Model, relation: Relation) -> List<
 // Generated lists are mostly short and sparse, and missed planted bugs. So a run is a long walk,
 // weighted to keep most records live and linked.
 fn choose_actions(edit rng: random.Rng, model: Model) -> List<Action> {
+  node_count = model.codes.size
   node = rng.below(node_count)
   relation = pick(edit rng, Relation.all)
   field = FieldRule {
@@ -405,11 +461,11 @@ fn choose_actions(edit rng: random.Rng, model: Model) -> List<Action> {
   }
 
   code: Code? = if rng.below(3) == 0 { none } else { rng.below(node_count + 1) }
-  match rng.below(130) {
+  match rng.below(150) {
     0..=39 => [:toggle(Edge { source: node, relation, target: rng.below(node_count) })]
     40..=54 if rng.choice(model.edges) is some(edge) => [:toggle(edge)]
     55..=64 => [:set_code(node, code)]
-    65..=76 => [:delete(node)]
+    65..=76 => [:preview(node), :delete(node)]
     77 => [:crash]
     78..=82 => [:define_field(field)]
     83 => require_code(model)
@@ -420,12 +476,13 @@ fn choose_actions(edit rng: random.Rng, model: Model) -> List<Action> {
     96 => require_link(edit rng, model, relation)
     97..=100 => [:purge(node)]
     101..=106 => List.filled_by(node_count, purged => Action.create(purged, code, node))
+    107..=113 => [:preview(node)]
+    114..=120 => [:delete(node)]
     else => [:restore(node)]
   }
 }
 
-test "the server agrees with a plain model" (seed: Int) with scenarios {
-  set_time_limit(5m)
+fn walk(edit rng: random.Rng, node_count: Size, opening: [Action], turns: Size) {
   with_server(() => {
     client = log_in("admin")
     expect put_type(client, "node", `{"code":{"kind":"text","unique":true}}`).status() == 201
@@ -441,13 +498,48 @@ test "the server agrees with a plain model" (seed: Int) with scenarios {
 
     var model = Model {
       rules: Relation.all.map(relation => some(relation.first_rule())),
-      live: [0, 1, 2, 3, 4],
-      codes: [none, none, none, none, none],
+      live: List.filled_by(node_count, node => Node(node)),
+      codes: List<Code?>.filled(node_count, none),
     }
 
-    var rng = random.new(seed)
-    for _ in 0..300 {
+    for action in opening { act(edit served, edit model, action) }
+    for _ in 0..turns {
       for action in choose_actions(edit rng, model) { act(edit served, edit model, action) }
     }
   })
+}
+
+// With few records, circles and clashes are common.
+test "the server agrees with a plain model" (seed: Int) with scenarios {
+  set_time_limit(5m)
+  var rng = random.new(seed)
+  walk(edit rng, node_count: 5, opening: [], turns: 375)
+}
+
+// This walk starts from one long line of cascades, with a link of any kind at its far end, and
+// previews the near end after each link that might be a shortcut or close a circle.
+test "the server agrees with a plain model where chains are cut" (seed: Int) with scenarios {
+  set_time_limit(5m)
+  var rng = random.new(seed), opening = List<Action>()
+  for source in 1..max_nodes {
+    relation = if source < max_nodes - 1 {
+      pick<Relation>(edit rng, [:owner, :part_of])
+    } else {
+      pick(edit rng, Relation.all)
+    }
+
+    opening.push(:toggle(Edge { source, relation, target: source - 1 }))
+  }
+
+  for _ in 0..6 {
+    edge = Edge {
+      source: rng.below(max_nodes),
+      relation: pick(edit rng, Relation.all),
+      target: rng.below(max_nodes),
+    }
+
+    opening += [:preview(0), :toggle(edge)]
+  }
+
+  walk(edit rng, max_nodes, opening + [:delete(0)], turns: 30)
 }

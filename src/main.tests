@@ -110,6 +110,42 @@ test "of two restores and a new record that want one unique value, one wins" wit
   })
 }
 
+test "of a restore and a purge of one entry, one wins" with scenarios {
+  with_company(company => {
+    live = company.snapshot()
+    entry = company.trash(company.acme)
+    deleted = company.snapshot()
+    statuses = simulate(only: [], () => tasks.map_index(2, turn => {
+      if turn == 0 {
+        company.restore(entry).status()
+      } else {
+        company.admin.delete("/trash/{entry}").status()
+      }
+    }))
+
+    expect statuses == [200, 404] or statuses == [404, 204]
+    expect company.snapshot() == if statuses[0] == 200 { live } else { deleted }
+  })
+}
+
+test "of a tighter definition and a restore that it would rule out, one wins" with scenarios {
+  with_company(company => {
+    entry = company.trash(company.roof)
+    _ = company.add("project", "Door", "client", [company.acme])
+    statuses = simulate(only: [], () => tasks.map_index(2, turn => {
+      if turn == 0 {
+        company.restore(entry).status()
+      } else {
+        put_link(company.admin, "client", "project", "customer", "cascade", `"max_sources":1`)
+          .status()
+      }
+    }))
+
+    expect statuses == [200, 409] or statuses == [409, 200]
+    expect company.is_live(company.roof) == (statuses[0] == 200)
+  })
+}
+
 // This runs many times, with a crash, a power loss or a disk fault at each write in turn.
 test "whatever fails, a deletion is saved whole or not at all, and a retry doesn't repeat it"
     with scenarios {
@@ -137,6 +173,19 @@ test "whatever fails, a restore is saved whole or not at all" with scenarios {
     is_saved = company.editor.get("/trash").int_at("entries.size") == 0
     expect is_saved or reply.end is not :status(200)
     expect company.snapshot() == if is_saved { live } else { deleted }
+  })
+}
+
+test "whatever fails, a purge drops its own entry or nothing" with scenarios {
+  with_company(company => {
+    purged = company.trash(company.bo)
+    before = company.snapshot()
+    kept = company.trash(company.acme)
+    reply = simulate(() => company.admin.delete("/trash/{purged}"))
+
+    expect company.restore(kept).status() == 200 and company.snapshot() == before
+    status = company.restore(purged).status()
+    expect status == 404 or (status == 200 and reply.end is not :status(204))
   })
 }
 

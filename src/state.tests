@@ -46,10 +46,14 @@ fn broken_rule(role: Int, make_edit: fn(edit State)) -> Text? {
 }
 
 test "only an administrator changes definitions" {
+  rule = "only an administrator changes definitions"
   empty = RecordType { fields: Map() }
   expect broken_rule(admin_role, state => state.types.put("note", empty)) is none
-  expect broken_rule(0, state => state.types.put("note", empty))
-    == "only an administrator changes definitions"
+  expect broken_rule(0, state => state.types.put("note", empty)) == rule
+
+  cascade = LinkType { from: "tag", to: "tag", on_delete: :cascade }
+  expect broken_rule(admin_role, state => state.link_types.put("parent", cascade)) is none
+  expect broken_rule(0, state => state.link_types.put("parent", cascade)) == rule
 }
 
 test "live records fit their types" {

@@ -105,10 +105,13 @@ pub fn plan(state: State, root: Str) -> Plan {
 // gets its shortest chain of reasons, and it visits a record once, so that circles end.
 fn spread(state: State, root: Str) -> Map<Text, Reason> {
   claim result.has(root) and is_closed(state, result) and is_justified(state, root, result)
+  claim terminates
 
   var reasons = Map<Text, Reason>(), level: List<Text> = [root], depth: Size = 0
   reasons[root] = Reason { link: none, depth }
   while not level.is_empty() {
+    // Each level but the last adds a record that hasn't been seen.
+    decreases ((1 << 56) - reasons.size, level.size)
     invariant reasons.has(root) and is_justified(state, root, reasons)
     invariant every id in level { reasons.get(id) is some(reason) and reason.depth <= depth }
     invariant every link: Link {
@@ -119,8 +122,10 @@ fn spread(state: State, root: Str) -> Map<Text, Reason> {
 
     depth += 1
     var next = List<Text>()
+    spec found_before = reasons.size
     links = level.flat_map(id => state.links_to(id))
     for at, link in links {
+      invariant reasons.size == found_before + next.size
       invariant reasons.has(root) and is_justified(state, root, reasons)
       invariant every id in level { reasons.get(id) is some(reason) and reason.depth < depth }
       invariant every id in next { reasons.get(id) is some(reason) and reason.depth <= depth }

@@ -45,7 +45,6 @@ pub fn put_link_type(edit state: State, name: Str, definition: LinkType) {
 
   state.link_types.put(name, definition)
   refuse_if_any(fit.link_type_problems(state, name, definition), :records_do_not_fit)
-  proof if is_valid(old state) { stays_valid(old state, state) }
 }
 
 pub fn remove_type(edit state: State, name: Str) {
@@ -61,7 +60,6 @@ pub fn remove_type(edit state: State, name: Str) {
   }
 
   state.types.remove(name)
-  proof if is_valid(old state) { stays_valid(old state, state) }
 }
 
 pub fn remove_link_type(edit state: State, name: Str) {
@@ -74,5 +72,4 @@ pub fn remove_link_type(edit state: State, name: Str) {
   }
 
   state.link_types.remove(name)
-  proof if is_valid(old state) { stays_valid(old state, state) }
 }

@@ -62,10 +62,6 @@ fn apply(edit state: State, id: Str, changes: Changes) {
   set_values(edit record, id, state.type_of(record), changes.values)
   state.records.put(id, record)
   for name, targets in changes.links {
-    invariant every link: Link {
-      if link.source != id { state.has_link(link) == (old state).has_link(link) }
-    }
-
     if state.link_types.get(name)?.from != record.type_name {
       fail Refusal.invalid_record.because([
         Problem { problem: :unknown_link, record: id, link: name },

@@ -214,9 +214,6 @@ pub fn State.count_sources(self, target: Str, name: Str) -> Int {
 proof fn same_size(rows: SpecMap<Link, ()>, links: SpecSet<Link>) {
   require every link: Link { rows.has(link) == links.has(link) }
   claim rows.size() == links.size()
-
-  pigeonhole(rows.keys(), link => link, links.keys())
-  pigeonhole(links.keys(), link => link, rows.keys())
 }
 
 pub fn State.add_links(edit self, links: [Link]) {

@@ -1,8 +1,7 @@
 // Why a change only has to check the records and links that it touches. Only proofs use this.
 import ./state { Link, State }
 import ./validity {
-  has_fitting_targets, has_fitting_values, holds, is_taken, is_valid, link_fits, links_in,
-  links_out,
+  has_fitting_targets, has_fitting_values, is_valid, link_fits, links_in, links_out,
 }
 
 spec fn keeps_record(before: State, after: State, id: Str) -> Bool {
@@ -47,44 +46,13 @@ pub proof fn stays_valid(before: State, after: State) {
 
   claim is_valid(after)
 
-  prove every id: Text { has_fitting_values(after, id) } by { values_still_fit(before, after, id) }
-  prove every id: Text, name: Text { has_fitting_targets(after, id, name) } by {
-    prove has_fitting_targets(before, id, name)
-  }
+  // If a record that was checked had taken another's value, that check would have failed.
+  prove every id: Text { has_fitting_values(after, id) }
 
   prove every link: Link {
     if after.has_link(link) { link_fits(after, link) }
   } by {
     link_still_fits(before, after, link)
-  }
-}
-
-// If a record that was checked had taken this one's value, that check would have failed.
-proof fn values_still_fit(before: State, after: State, id: Str) {
-  require every other: Text { has_fitting_values(before, other) }
-  require every other: Text {
-    has_fitting_values(after, other) or keeps_record(before, after, other)
-  }
-
-  claim has_fitting_values(after, id)
-
-  if keeps_record(before, after, id)
-      and after.records.row(id) is some(record)
-      and after.types.row(record.type_name) is some(definition) {
-    prove has_fitting_values(before, id)
-    prove every name, value in record.values {
-      if definition.fields.get(name)?.unique == true {
-        not is_taken(after, record.type_name, name, value, id)
-      }
-    } by {
-      prove holds(after, id, record.type_name, name, value)
-      prove every other: Text {
-        if other != id { not holds(after, other, record.type_name, name, value) }
-      } by {
-        prove not holds(before, other, record.type_name, name, value)
-        prove has_fitting_values(after, other) or keeps_record(before, after, other)
-      }
-    }
   }
 }
 

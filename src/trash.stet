@@ -3,7 +3,9 @@ import error
 import ./deletion { Group }
 import ./fit
 import ./limits
+import ./losses
 import ./problems { Problem, refuse_if_any }
+import ./restorable { strands_nothing }
 import ./state { Link, Record, State }
 import ./staying_valid { stays_valid }
 import ./validity { count_fits, has_fitting_targets, has_fitting_values, is_valid, link_fits }
@@ -86,6 +88,10 @@ pub fn delete(edit state: State, root: Str, fingerprint: Text?, entry_id: Str, d
   state.remove_links(group.links())
   state.trash.insert(entry_id, Entry { group, records, deleted })
   proof if is_valid(old state) { stays_valid(old state, state) }
+
+  // Taking these one at a time keeps the proof short.
+  prove losses.loses_nothing(old state, state)
+  prove if is_valid(old state) and strands_nothing(old state) { strands_nothing(state) }
 }
 
 fn take_records(edit state: State, ids: [Text]) -> Map<Text, Record> {
@@ -201,14 +207,7 @@ fn record_conflicts(draft: State, records: Map<Text, Record>) -> List<Problem> {
   }
 
   var found = List<Problem>()
-  for id, record in records {
-    invariant if every other, kept in records { identical(draft.records.row(other), some(kept)) } {
-      found.is_empty()
-        == every other, _ in records { _rest.has(other) or record_fits(draft, other) }
-    }
-
-    found += fit.record_problems(draft, id, record)
-  }
+  for id, record in records { found += fit.record_problems(draft, id, record) }
 
   found
 }

@@ -7,6 +7,9 @@
   the trash or points at someone else? The spec says "or changes nothing", so here it's refused.
 - **How long does the trash keep things?** The spec doesn't say. Here it's until an administrator
   purges them.
+- **Should every deletion need a fingerprint?** Here it's optional. One that's misspelled in the
+  query, or sent in a body or `If-Match`, is refused. But a client that leaves it out, or puts it in
+  a header of its own, deletes without the check.
 
 ## Rules that must always hold
 1. No live record points at a missing one, even when links form circles.
@@ -16,7 +19,8 @@
 4. A restore brings back the whole group and its cleared links, or changes nothing.
 5. Live records always fit their definitions: no unique value is held twice, and no link has more or
    fewer records than it allows.
-6. Nothing that was deleted is lost until an administrator purges it.
+6. Nothing that was deleted is lost until an administrator purges it: no record, value or link, and
+   no other record or definition that its restore needs.
 7. Only an administrator changes definitions or purges the trash, and a stranger sees nothing.
 
 ## Other rules

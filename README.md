@@ -71,37 +71,68 @@ them all.
 **Limits.** A type has up to 100 fields, a text 10,000 bytes and a request 256 KiB. A number is exact,
 with up to 4 decimal places and a size of up to about 900 trillion. One deletion may affect 50,000
 records and links, and 25 MB of values, each of which counts as 100 bytes plus its text. Restoring
-that much takes about 4 seconds, while other writes wait. All the data has to fit in memory.
+that much takes about 5 seconds, while other writes wait. All the data has to fit in memory.
 
 ## What's proved
 
-These take the store library's word for what its tables do.
+The proofs take the store library's word for what its tables and indexes do. They cover the calls
+that return, so they don't rule out a panic or running out of time, which saves nothing. They stop
+short of HTTP: reading a request, handing it to the proved function and writing its JSON are only
+tested.
 
-- **No live record points at a missing one,** after any request to any route, circles included.
+**After any request to any route,** including one that's added later, on data that began empty:
+
+- **No live record points at a missing one,** circles included.
+- **Live records fit their definitions.** No unique value is held twice, each value is of its
+  field's kind, no required field is empty, and each link joins the right types and has no more or
+  fewer records than it allows.
+- **No deletion gets past a link.** A record outlives one that it points at only if that link is set
+  to clear.
+- **Nothing that's deleted is lost.** A deleted record is in the trash with the values that it had,
+  and so is each link to or from it. An entry stays as it is until it's restored whole, or a change
+  names it as purged.
+- **Nothing in the trash is stranded.** The record at the other end of each of an entry's links is
+  live or in the trash. Its types, fields and links are still defined, and each field has the same
+  kind. A restore may still have to wait for a value to be freed, or a definition to be loosened.
+
+**Of each operation:**
+
 - **A deletion's plan is exact.** It has the chosen record and all that cascades from it, each with a
   real chain of reasons, and nothing else. Its cleared links and its blockers are just the clearing
-  and blocking links that enter the group from outside.
-- **A deletion that goes ahead does just what its plan says,** has no blockers, matches the
-  fingerprint if it was given one, and keeps all that it removed in the trash. One that's refused
-  changes nothing.
-- **A restore puts back all of its records and links and touches no others, or changes nothing.**
-  One that succeeds straight after its deletion leaves every record and link as it was before.
+  and blocking links that enter the group from outside. The search for the group ends.
+- **A preview lists just that plan,** with its fingerprint. Each chain follows real links, and
+  reaches the chosen record or is marked as cut after 8 links, at another record of the group.
+- **A deletion does just what its plan says,** and leaves the definitions and the rest of the trash
+  alone. It's refused, and changes nothing, exactly when the record isn't live, there's a blocker,
+  the fingerprint differs or the group is too large.
+- **A restore puts back all of its records and links and touches nothing else, or changes nothing.**
+  It's refused only if there's no such entry, or putting it back would leave a record or a link that
+  doesn't fit. Straight after its deletion it's never refused, and leaves every record and link as
+  it was before.
+- **A purge drops its own entry and nothing else.** It's refused exactly when there's no such entry,
+  or another has a link to or from one of its records.
+- **Changing or removing a definition edits no record, link or entry.**
 
 ## What's checked on every change
 
-A change is refused, whichever route makes it, if it would hold a unique value twice, break a field's
-or a link's definition, or delete a record without keeping its values and links in the trash. So is
-one in which an editor changes a definition, and one that edits an entry in the trash, or drops one
-other than by a whole restore or an administrator's purge. The checks themselves are only tested.
+That only an administrator changes definitions or purges isn't proved. A change is refused, whichever
+route makes it, if an editor does either.
+
+Each change is also checked for a link with a missing end, a record or a link that doesn't fit, and a
+loss from the trash, though the proofs above say that there won't be one. The functions in
+src/fit.stet that judge a record or a link are proved to find a problem exactly when there is one.
+The rest of these checks is only tested.
 
 ## What's only tested
 
-- That the preview's JSON shows the plan, that different damage has a different fingerprint, that the
-  search ends, and that a deletion or a restore is allowed whenever it should be. src/model.tests
-  compares the server with a plain model over long random walks.
-- Races, crashes, disk faults, who may call each route, and that neither a purge nor a removed
-  definition strands what's in the trash.
+- That an edit or a new definition is accepted whenever it should be, and saves what was sent. That
+  a fingerprint goes stale exactly when the damage changes, that the oldest entry can always be
+  purged, and what the lists show. src/model.tests compares the server with a plain model over long
+  random walks, which have one type with one field.
+- That a misspelled or misplaced fingerprint stops a deletion, how a group's size is counted, labels,
+  and the problems that a refusal lists.
+- Races, crashes, disk faults, who may call each route, and that no request causes a panic.
 - The largest group, which test/run.stet deletes and restores on the built server.
 
 To read the code, start with src/state.stet, src/deletion.stet and src/trash.stet. The routes are in
-src/api/.
+src/api/, and src/validity.stet says what it means for records to fit.

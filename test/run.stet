@@ -1,5 +1,5 @@
 // Takes the largest group that's allowed through the built server: it's previewed, deleted, kept
-// through a kill, and restored.
+// through a kill, and restored, by when its type has many more links.
 //
 // It runs in an empty folder, with the program's path in PROGRAM, a free port in PORT, and its
 // address in URL.
@@ -19,6 +19,9 @@ const chain_count = 39
 const chain_length = 641
 const field_count = 9
 
+// The limit on a deletion doesn't count these, so they mustn't slow its restore.
+const unused_link_count = 2_000
+
 // Starts the server, and waits until it says that it's ready.
 fn start() -> exec.Child {
   program = settings.program("PROGRAM") else panic("PROGRAM isn't set")
@@ -37,25 +40,28 @@ fn start() -> exec.Child {
   server
 }
 
+fn put_type(api: web.Client, fields: Str) {
+  _ = api.request("/types/node", web.Request {
+    method: "PUT",
+    body: :bytes("application/json", "\{\"fields\":\{{fields}}}"),
+  })
+}
+
+fn put_link(api: web.Client, name: Str, definition: Str) {
+  _ = api.request("/links/{name}", web.Request {
+    method: "PUT",
+    body: :bytes("application/json", definition),
+  })
+}
+
 fn define(api: web.Client) {
   fields =
     List.filled_by(field_count, n => "\"f{n}\":\{\"kind\":\"text\",\"unique\":true}").join(",")
   parent = `{"from":"node","to":"node","on_delete":"cascade","max_targets":1,"max_sources":99}`
   watches = `{"from":"node","to":"node","on_delete":"clear","max_sources":1}`
-  _ = api.request("/types/node", web.Request {
-    method: "PUT",
-    body: :bytes("application/json", "\{\"fields\":\{{fields}}}"),
-  })
-
-  _ = api.request("/links/parent", web.Request {
-    method: "PUT",
-    body: :bytes("application/json", parent),
-  })
-
-  _ = api.request("/links/watches", web.Request {
-    method: "PUT",
-    body: :bytes("application/json", watches),
-  })
+  put_type(api, fields)
+  put_link(api, "parent", parent)
+  put_link(api, "watches", watches)
 }
 
 // Returns the ids of a chain of records that hangs from `root`.
@@ -114,6 +120,10 @@ fn main() {
 
   _ = exec.stop(server, :kill, 0s)
   server = start()
+  for n in 0..unused_link_count {
+    put_link(api, "unused{n}", `{"from":"node","to":"node","on_delete":"clear","max_targets":1}`)
+  }
+
   _ = api.post("/trash/{json.decode<Saved>(deleted.body).id}/restore", :empty)
   if preview(api, root) != before { panic("the group didn't come back as it was") }
 

@@ -14,7 +14,7 @@ pub fn record_problems(state: State, id: Str, record: Record) -> List<Problem> {
   }
 
   var found = value_problems(state, state.type_of(record), id, record)
-  names = state.link_names_from(record.type_name)
+  names = link_names_to_count(state, id, record.type_name)
   for at, name in names {
     invariant found.is_empty()
       == (values_fit(state, state.type_of(record), id, record)
@@ -24,6 +24,25 @@ pub fn record_problems(state: State, id: Str, record: Record) -> List<Problem> {
   }
 
   found
+}
+
+// An empty link fits unless it's required. Leaving those out keeps a restore's work in proportion
+// to what limits.stet counts, however many links the type has.
+fn link_names_to_count(state: State, id: Str, type_name: Str) -> List<Text> {
+  claim every name in result { state.link_types.row(name)?.from == type_name }
+  claim every name: Text {
+    if state.link_types.row(name)?.from == type_name {
+      result.has(name) or count_fits(state, id, name)
+    }
+  }
+
+  used = state.links_from(id).map(link => copy link.name)
+  prove every name: Text {
+    used.has(name) or validity.target_count(state, id, name) == 0
+  }
+
+  names = Set.of(state.required_link_names(type_name) + used)
+  names.keys().filter(name => state.link_types.get(name)?.from == type_name).sorted()
 }
 
 // Checks every live record of a type, as when its definition changes.

@@ -37,10 +37,13 @@ pub RecordIndexes is store.Indexes<Text, Record> {
   }
 }
 
-pub data LinkTypeIndexes { from: store.Index<Text> }
+// A link type with `min_targets` is found by the type of its sources.
+pub data LinkTypeIndexes { required_of: store.Index<Text> }
 
 pub LinkTypeIndexes is store.Indexes<Text, LinkType> {
-  fn add_keys(edit self, _name: Text, definition: LinkType) { @from.add(definition.from) }
+  fn add_keys(edit self, _name: Text, definition: LinkType) {
+    if definition.min_targets > 0 { @required_of.add(definition.from) }
+  }
 }
 
 // One record pointing at another. `name` is the link type's.
@@ -145,13 +148,16 @@ pub fn State.other_holder(self, type_name: Str, field: Str, value: Value, id: St
   none
 }
 
-// The link types that a record of this type can be the source of.
-pub fn State.link_names_from(self, type_name: Str) -> List<Text> {
+// The link types that each record of this type has to be the source of.
+pub fn State.required_link_names(self, type_name: Str) -> List<Text> {
   claim every name: Text {
-    result.has(name) == (@link_types.row(name)?.from == type_name)
+    result.has(name)
+      == (@link_types.row(name) is some(definition)
+        and definition.from == type_name
+        and definition.min_targets > 0)
   }
 
-  @link_types.all_with_key(it => it.from, type_name).keys()
+  @link_types.all_with_key(it => it.required_of, type_name).keys()
 }
 
 pub spec fn State.has_link(self, link: Link) -> Bool { @links.row(link) is not none }

@@ -1,5 +1,6 @@
 // Takes the largest group that's allowed through the built server: it's previewed, deleted, kept
-// through a kill, and restored, by when its type has many more links.
+// through a kill, refused by stricter definitions, and restored, by when its type has many more
+// links.
 //
 // It runs in an empty folder, with the program's path in PROGRAM, a free port in PORT, and its
 // address in URL.
@@ -40,7 +41,10 @@ fn start() -> exec.Child {
   server
 }
 
-fn put_type(api: web.Client, fields: Str) {
+fn put_type(api: web.Client, required_count: Size) {
+  unique = List.filled_by(field_count, n => "\"f{n}\":\{\"kind\":\"text\",\"unique\":true}")
+  required = List.filled_by(required_count, n => "\"r{n}\":\{\"kind\":\"text\",\"required\":true}")
+  fields = (unique + required).join(",")
   _ = api.request("/types/node", web.Request {
     method: "PUT",
     body: :bytes("application/json", "\{\"fields\":\{{fields}}}"),
@@ -55,11 +59,9 @@ fn put_link(api: web.Client, name: Str, definition: Str) {
 }
 
 fn define(api: web.Client) {
-  fields =
-    List.filled_by(field_count, n => "\"f{n}\":\{\"kind\":\"text\",\"unique\":true}").join(",")
   parent = `{"from":"node","to":"node","on_delete":"cascade","max_targets":1,"max_sources":99}`
   watches = `{"from":"node","to":"node","on_delete":"clear","max_sources":1}`
-  put_type(api, fields)
+  put_type(api, required_count: 0)
   put_link(api, "parent", parent)
   put_link(api, "watches", watches)
 }
@@ -93,6 +95,22 @@ fn preview(api: web.Client, id: Str) -> Preview {
   )
 }
 
+// Gives each record in the trash hundreds of problems, and then takes them away again.
+fn check_refused_restore(api: web.Client, entry: Str) {
+  needed = `{"from":"node","to":"node","on_delete":"block","min_targets":1}`
+  put_type(api, required_count: 100 - field_count)
+  for n in 0..200 { put_link(api, "needed{n}", needed) }
+
+  :response(refusal) =
+    api.send("/trash/{entry}/restore", web.Request { method: "POST" }) else panic("no reply")
+  if not refusal.body.contains("cannot_restore") { panic("a refused restore didn't say why") }
+
+  put_type(api, required_count: 0)
+  for n in 0..200 {
+    _ = api.request("/links/needed{n}", web.Request { method: "DELETE" })
+  }
+}
+
 fn main() {
   url = settings.url("URL") else panic("URL isn't set")
   var api = web.Client { site: web.site(url), timeout: 120s }, server = start()
@@ -120,11 +138,16 @@ fn main() {
 
   _ = exec.stop(server, :kill, 0s)
   server = start()
+  entry = json.decode<Saved>(deleted.body).id
+
+  // The stricter definitions would be refused while this record is live.
+  _ = api.request("/records/{watcher}", web.Request { method: "DELETE" })
+  check_refused_restore(api, entry)
   for n in 0..unused_link_count {
     put_link(api, "unused{n}", `{"from":"node","to":"node","on_delete":"clear","max_targets":1}`)
   }
 
-  _ = api.post("/trash/{json.decode<Saved>(deleted.body).id}/restore", :empty)
+  _ = api.post("/trash/{entry}/restore", :empty)
   if preview(api, root) != before { panic("the group didn't come back as it was") }
 
   // On Windows, :term is a kill.

@@ -64,3 +64,30 @@ test "a record costs about the same to restore, whatever else there is" (around:
   set_time_limit(5m)
   expect 0 < cost_of_100_more_records(around) <= 2 * cost_of_100_more_records(Surroundings {})
 }
+
+type FieldCount = Int where 0 <= it < 100
+
+// Reasons to refuse every record of the group.
+data Obstacles { required_fields: FieldCount, required_links: Few, all_taken: Bool }
+
+test "a refused restore costs less than one that goes ahead" (obstacles: Obstacles) {
+  set_time_limit(5m)
+  Obstacles { required_fields, required_links, all_taken } = obstacles
+  size = 200
+  var state = with_deleted_group(size, Surroundings {}), fields = tag_type().fields
+  allowed = cost_of_restore(state)
+
+  for n in 0..required_fields { fields["needed{n}"] = Field { kind: :text, required: true } }
+  state.types.put("tag", RecordType { fields })
+  for n in 0..100 * required_links {
+    state.link_types.put("needed{n}", LinkType { ..link_type("tag", "note"), min_targets: 1 })
+  }
+
+  // One value is always taken, so that there's always a refusal.
+  for n in 0..if all_taken { size } else { 1 } { state.records.put("rival{n}", tag(n)) }
+  refused = sim.bytes_allocated(() => {
+    expect restore(edit state, "entry") fails error.Error { status: 409, .. }
+  })
+
+  expect refused < allowed
+}

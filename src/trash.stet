@@ -4,7 +4,7 @@ import ./deletion { Group }
 import ./fit
 import ./limits
 import ./losses
-import ./problems { Problem, refuse_if_any }
+import ./problems { Problem, max_listed, refuse_if_any }
 import ./restorable { strands_nothing }
 import ./state { Link, Record, State }
 import ./staying_valid { stays_valid }
@@ -207,7 +207,10 @@ fn record_conflicts(draft: State, records: Map<Text, Record>) -> List<Problem> {
   }
 
   var found = List<Problem>()
-  for id, record in records { found += fit.record_problems(draft, id, record) }
+  for id, record in records {
+    found += fit.record_problems(draft, id, record)
+    if found.size >= max_listed { break }
+  }
 
   found
 }

@@ -294,10 +294,20 @@ spec fn State.obeys_on_delete(self, before: State) -> Bool {
   }
 }
 
+// Otherwise a link in the trash would join the wrong types, and could never be restored.
+spec fn State.keeps_types_of_links(self, before: State) -> Bool {
+  every name: Text {
+    if before.link_types.row(name) is some(was) and @link_types.row(name) is some(now) {
+      now.from == was.from and now.to == was.to
+    }
+  }
+}
+
 // No deletion gets past a link or loses anything, records go on fitting their definitions, and the
 // trash keeps all that a restore needs.
 pub spec fn State.keeps_rules(self, before: State) -> Bool {
   @obeys_on_delete(before)
+    and @keeps_types_of_links(before)
     and losses.loses_nothing(before, self)
     and if validity.is_valid(before) {
       validity.is_valid(self)

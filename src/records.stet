@@ -3,11 +3,11 @@ import error
 import json { Json }
 import ./fit
 import ./problems { Problem, Refusal, refuse_if_any }
-import ./schema { Name }
+import ./schema { Field, Name, RecordType }
 import ./state { Link, Record, State }
 import ./staying_valid { stays_valid }
 import ./validity { has_fitting_targets, has_fitting_values, is_valid, link_fits }
-import ./values { read_value }
+import ./values { Value, read_value }
 
 // Ids are this long, so anything longer can't be a record's.
 pub type Id = Text where it.size <= 32, "isn't a record's id"
@@ -17,8 +17,50 @@ pub type Id = Text where it.size <= 32, "isn't a record's id"
 pub data Changes { values: Map<Name, json.Tree> = Map(), links: Map<Name, List<Id>> = Map() }
 pub Changes is Json
 
+// What a field has to hold after an edit, given what it held before.
+spec fn wanted_value(sent: json.Tree?, field: Field?, was: Value?) -> Value? {
+  tree = sent else return was
+  if tree is :null { none } else { read_value(try field?.kind, tree) }
+}
+
+spec fn stored_value(state: State, id: Str, name: Str) -> Value? {
+  record = try state.records.row(id)
+  record.values.get(name)
+}
+
+// Whether a link has to be there after an edit of the record `id`.
+spec fn is_wanted(link: Link, changes: Changes, id: Str, before: State) -> Bool {
+  if link.source == id and changes.links.get(link.name) is some(targets) {
+    any target in targets { target == link.target }
+  } else {
+    before.has_link(link)
+  }
+}
+
+// All that was sent is saved, and all else is as it was.
+spec fn saves_just(changes: Changes, id: Str, before: State, after: State) -> Bool {
+  record = after.records.row(id) else return false
+  definition = after.types.row(record.type_name) else return false
+  identical(after, State { ..before, records: after.records, links: after.links })
+    and (every name: Text {
+      record.values.get(name) == wanted_value(
+        changes.values.get(name),
+        definition.fields.get(name),
+        stored_value(before, id, name),
+      )
+    })
+    and (every link: Link { after.has_link(link) == is_wanted(link, changes, id, before) })
+    and every other: Text {
+      other == id or identical(after.records.row(other), before.records.row(other))
+    }
+}
+
 pub fn create(edit state: State, id: Str, type_name: Str, changes: Changes) {
   claim if succeeds { state.keeps_rules(old state) }
+  claim if succeeds { saves_just(changes, id, old state, state) }
+  claim if succeeds {
+    (old state).records.row(id) is none and state.records.row(id)?.type_name == type_name
+  }
 
   if not state.types.has(type_name) { fail error.not_found() }
   state.records.insert(id, Record { type_name, values: Map() })
@@ -29,6 +71,8 @@ pub fn create(edit state: State, id: Str, type_name: Str, changes: Changes) {
 pub fn change(edit state: State, id: Str, changes: Changes) {
   claim if succeeds and (old state).is_intact() { state.is_intact() }
   claim if succeeds { state.keeps_rules(old state) }
+  claim if succeeds { saves_just(changes, id, old state, state) }
+  claim state.records.row(id)?.type_name == (old state).records.row(id)?.type_name
 
   apply(edit state, id, changes)
   proof if is_valid(old state) { stays_valid(old state, state) }
@@ -48,6 +92,7 @@ fn apply(edit state: State, id: Str, changes: Changes) {
     if link.source != id { state.has_link(link) == (old state).has_link(link) }
   }
 
+  claim if succeeds { saves_just(changes, id, old state, state) }
   claim if succeeds {
     has_fitting_values(state, id) and every name: Text { has_fitting_targets(state, id, name) }
   }
@@ -62,6 +107,15 @@ fn apply(edit state: State, id: Str, changes: Changes) {
   set_values(edit record, id, state.type_of(record), changes.values)
   state.records.put(id, record)
   for name, targets in changes.links {
+    invariant every link: Link {
+      state.has_link(link)
+        == if _rest.has(link.name) {
+          (old state).has_link(link)
+        } else {
+          is_wanted(link, changes, id, old state)
+        }
+    }
+
     if state.link_types.get(name)?.from != record.type_name {
       fail Refusal.invalid_record.because([
         Problem { problem: :unknown_link, record: id, link: name },
@@ -78,21 +132,38 @@ fn apply(edit state: State, id: Str, changes: Changes) {
 fn set_targets(edit state: State, source: Str, name: Str, targets: [Id]) {
   claim identical(state, State { ..old state, links: state.links })
   claim every link: Link {
-    if link.source != source { state.has_link(link) == (old state).has_link(link) }
+    state.has_link(link)
+      == if link.source == source and link.name == name {
+        any target in targets { target == link.target }
+      } else {
+        (old state).has_link(link)
+      }
   }
 
   state.remove_links(state.links_named(source, name))
   state.add_links(targets.map(target => Link { source, name, target }))
 }
 
-fn set_values(
-  edit record: Record,
-  id: Str,
-  definition: schema.RecordType,
-  sent: Map<Name, json.Tree>,
-) {
+fn set_values(edit record: Record, id: Str, definition: RecordType, sent: Map<Name, json.Tree>) {
+  claim if succeeds {
+    every name: Text {
+      record.values.get(name)
+        == wanted_value(sent.get(name), definition.fields.get(name), (old record).values.get(name))
+    }
+  }
+
   var found = List<Problem>()
   for name, tree in sent {
+    invariant if found.is_empty() {
+      every key: Text {
+        record.values.get(key) == wanted_value(
+          if _rest.has(key) { none } else { sent.get(key) },
+          definition.fields.get(key),
+          (old record).values.get(key),
+        )
+      }
+    }
+
     if definition.fields.get(name) is not some(field) {
       found.push(Problem { problem: :unknown_field, record: id, field: name })
     } else if tree is :null {

@@ -327,10 +327,11 @@ pub State is saved_state.Stored {
 
     same_definitions = types.all_changes(before.types, (_, _, _) => false)
       and link_types.all_changes(before.link_types, (_, _, _) => false)
-    tx.guard_rule(
+    kept_definitions = tx.keeps_rule(
       "only an administrator changes definitions",
       tx.role >= admin_role or same_definitions,
     )
+    proved require kept_definitions
 
     records_fit = records.all_changes(before.records, (id, _, now) => {
       now is not some(record) or fit.record_problems(after, id, record).is_empty()
@@ -375,6 +376,9 @@ pub State is saved_state.Stored {
     if not tx.skips_proof {
       proved require if before.is_intact() { after.is_intact() }
       proved require after.keeps_rules(before)
+
+      // Only an administrator purges, since no other way to drop an entry keeps those rules.
+      proved require tx.role >= admin_role or identical(after.last_purged, before.last_purged)
     }
   }
 }

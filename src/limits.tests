@@ -20,3 +20,21 @@ test "a deletion may reach each limit, but not pass it" {
     ..,
   }
 }
+
+test "a link into the group counts, and so does a value that isn't a text" {
+  var state = State {}
+  on_delete: schema.OnDelete = each(:clear, :block)
+  state.link_types.put("likes", LinkType { from: "tag", to: "tag", on_delete })
+  for id in ["a", "b"] {
+    state.records.put(id, Record {
+      type_name: "tag",
+      values: Map.of_pairs([("word", :text("é")), ("is_new", :boolean(true))]),
+    })
+  }
+
+  state.links.put(Link { source: "b", name: "likes", target: "a" }, ())
+  plan = deletion.plan(state, "a")
+  expect is_within(state, plan, Limits { max_rows: 2, max_value_bytes: 202 })
+  expect not is_within(state, plan, Limits { max_rows: 1 })
+  expect not is_within(state, plan, Limits { max_value_bytes: 201 })
+}

@@ -6,13 +6,11 @@
 // address in URL.
 import exec
 import json { Json }
-import settings
 import tasks
 import unix
 import web
+import ./built { Saved, log_in, put_link, set_targets, start }
 
-data Session is Json { token: Text }
-data Saved is Json { id: Text }
 data Preview is Json { fingerprint: Text, deleted: List<Saved> }
 
 // With the root, these make 25,000 records, each with one link, and nearly 25 MB of values.
@@ -23,24 +21,6 @@ const field_count = 9
 // The limit on a deletion doesn't count these, so they mustn't slow its restore.
 const unused_link_count = 2_000
 
-// Starts the server, and waits until it says that it's ready.
-fn start() -> exec.Child {
-  program = settings.program("PROGRAM") else panic("PROGRAM isn't set")
-  options = exec.Start {
-    output: :pipe,
-    error: :discard,
-    overrides: exec.any_environment(),
-    settings: [
-      exec.EnvVar { name: "ADMIN_NAME", value: "admin" },
-      exec.EnvVar { name: "ADMIN_PASSWORD", value: "a long password" },
-    ],
-  }
-
-  :started(server) = exec.start(program, options) else panic("the server didn't start")
-  if Exec.stream(server, :output)?.next() is none { panic("the server didn't start") }
-  server
-}
-
 fn put_type(api: web.Client, required_count: Size) {
   unique = List.filled_by(field_count, n => "\"f{n}\":\{\"kind\":\"text\",\"unique\":true}")
   required = List.filled_by(required_count, n => "\"r{n}\":\{\"kind\":\"text\",\"required\":true}")
@@ -48,13 +28,6 @@ fn put_type(api: web.Client, required_count: Size) {
   _ = api.request("/types/node", web.Request {
     method: "PUT",
     body: :bytes("application/json", "\{\"fields\":\{{fields}}}"),
-  })
-}
-
-fn put_link(api: web.Client, name: Str, definition: Str) {
-  _ = api.request("/links/{name}", web.Request {
-    method: "PUT",
-    body: :bytes("application/json", definition),
   })
 }
 
@@ -84,11 +57,6 @@ fn add_chain(api: web.Client, chain: Int, root: Str) -> List<Text> {
   ids
 }
 
-fn set_targets(api: web.Client, id: Str, link: Str, targets: [Text]) {
-  body = json.object().object("links", json.object().put(link, targets)).finish()
-  _ = api.request("/records/{id}", web.Request { method: "PATCH", body: :json(body) })
-}
-
 fn preview(api: web.Client, id: Str) -> Preview {
   json.decode<Preview>(
     api.request("/records/{id}/deletion", web.Request { max_body: 100 << 20 }).body
@@ -112,10 +80,8 @@ fn check_refused_restore(api: web.Client, entry: Str) {
 }
 
 fn main() {
-  url = settings.url("URL") else panic("URL isn't set")
-  var api = web.Client { site: web.site(url), timeout: 120s }, server = start()
-  token = api.post_json<Session>("/login", `{"name":"admin","password":"a long password"}`).token
-  api.auth = web.bearer_from_secret(copy token, url)
+  var server = start()
+  api = log_in()
   define(api)
 
   root = api.post_json<Saved>("/types/node/records", `{}`).id

@@ -1,0 +1,48 @@
+// Helpers for the scripts that run the built server.
+import exec
+import json { Json }
+import settings
+import web
+
+data Session is Json { token: Text }
+
+pub data Saved { id: Text }
+pub Saved is Json
+
+// Starts the server, and waits until it says that it's ready.
+pub fn start() -> exec.Child {
+  program = settings.program("PROGRAM") else panic("PROGRAM isn't set")
+  options = exec.Start {
+    output: :pipe,
+    error: :discard,
+    overrides: exec.any_environment(),
+    settings: [
+      exec.EnvVar { name: "ADMIN_NAME", value: "admin" },
+      exec.EnvVar { name: "ADMIN_PASSWORD", value: "a long password" },
+    ],
+  }
+
+  :started(server) = exec.start(program, options) else panic("the server didn't start")
+  if Exec.stream(server, :output)?.next() is none { panic("the server didn't start") }
+  server
+}
+
+pub fn log_in() -> web.Client {
+  url = settings.url("URL") else panic("URL isn't set")
+  var api = web.Client { site: web.site(url), timeout: 120s }
+  token = api.post_json<Session>("/login", `{"name":"admin","password":"a long password"}`).token
+  api.auth = web.bearer_from_secret(copy token, url)
+  api
+}
+
+pub fn put_link(api: web.Client, name: Str, definition: Str) {
+  _ = api.request("/links/{name}", web.Request {
+    method: "PUT",
+    body: :bytes("application/json", definition),
+  })
+}
+
+pub fn set_targets(api: web.Client, id: Str, link: Str, targets: [Text]) {
+  body = json.object().object("links", json.object().put(link, targets)).finish()
+  _ = api.request("/records/{id}", web.Request { method: "PATCH", body: :json(body) })
+}

@@ -14,7 +14,7 @@ pub data Limits {
 // What a value counts for besides its text, since each one has to be indexed and checked.
 const bytes_per_value = 100
 
-// For the routes whose work grows with a group or a type. The largest group takes a few seconds.
+// For the routes whose work grows with the stored data: a group, a type or one record's links.
 pub const large_work: http.Options = http.Options { cpu: 60s, time_limit: 120s, memory: 1 << 30 }
 
 pub const max_change_bytes = 256 << 20

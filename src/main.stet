@@ -20,9 +20,9 @@ import ./state { admin_role, database }
 
 fn add_routes(edit router: http.Router<Text>) {
   accounts.add_routes(edit router)
-  records.add_routes(edit router)
   router.with(limits.large_work, group => {
     definitions.add_routes(edit group)
+    records.add_routes(edit group)
     deleting.add_routes(edit group)
     trash.add_routes(edit group)
   })

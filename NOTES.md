@@ -10,6 +10,16 @@
 - **Should every deletion need a fingerprint?** Here it's optional. One that's misspelled in the
   query, or sent in a body or `If-Match`, is refused. But a client that leaves it out, or puts it in
   a header of its own, deletes without the check.
+- **Should an edit be able to add or remove one target?** Here it replaces a link's whole list, and
+  `If-Match` is ignored. So a list that was read before a restore drops the restored link again. And
+  a link that restores have taken past the 7,400 or so targets that fit in a request can be edited
+  only by cutting it down to that many.
+- **Should a purge or a restore refuse input that it doesn't know,** as a deletion does? Here it's
+  ignored, so `DELETE /trash/ID?dry_run=1` purges for good.
+- **Should editors see who made a deletion?** Here `deleted_by` is a member's id, which only an
+  administrator can look up, and nobody once that member is removed.
+- **Should an editor have a quota?** Here they're trusted. One can fill the memory, or hold up other
+  writes for seconds at a time with a huge group or a record with a huge number of links.
 
 ## Rules that must always hold
 1. No live record points at a missing one, even when links form circles.
@@ -42,4 +52,7 @@
 - An entry can't be purged while an older one needs its records, so purge the oldest first.
 - A deletion without a fingerprint acts on the records as they are then. A fingerprint covers which
   records go and which links are cleared, and not their values.
+- When a new record is refused, its problems name the id that it would have had.
+- A page of large records may have fewer than `limit`, so go on until `next` is null. A `from` that
+  isn't one of that list's gives the first page.
 - A record's label is the first 80 bytes of its first text field that has a value.

@@ -71,7 +71,8 @@ them all.
 **Limits.** A type has up to 100 fields, a text 10,000 bytes and a request 256 KiB. A number is exact,
 with up to 4 decimal places and a size of up to about 900 trillion. One deletion may affect 50,000
 records and links, and 25 MB of values, each of which counts as 100 bytes plus its text. Restoring
-that much takes about 5 seconds, while other writes wait. All the data has to fit in memory.
+that much takes 5 to 20 seconds, while other writes wait. All the data has to fit in half of the
+memory, and the largest group needs about 500 MB more.
 
 ## What's proved
 
@@ -93,10 +94,15 @@ tested.
   names it as purged.
 - **Nothing in the trash is stranded.** The record at the other end of each of an entry's links is
   live or in the trash. Its types, fields and links are still defined, and each field has the same
-  kind. A restore may still have to wait for a value to be freed, or a definition to be loosened.
+  kind and each link the same two types. A restore may still have to wait for a value to be freed,
+  or a definition to be loosened.
+- **Only an administrator changes definitions or purges the trash.** The order of a type's fields,
+  which decides labels, isn't covered.
 
 **Of each operation:**
 
+- **Creating or editing a record saves the values and targets that were sent,** if it's accepted, and
+  leaves every other value, link and record alone. Reading a value from its JSON is only tested.
 - **A deletion's plan is exact.** It has the chosen record and all that cascades from it, each with a
   real chain of reasons, and nothing else. Its cleared links and its blockers are just the clearing
   and blocking links that enter the group from outside. The search for the group ends.
@@ -115,24 +121,25 @@ tested.
 
 ## What's checked on every change
 
-That only an administrator changes definitions or purges isn't proved. A change is refused, whichever
-route makes it, if an editor does either.
-
-Each change is also checked for a link with a missing end, a record or a link that doesn't fit, and a
-loss from the trash, though the proofs above say that there won't be one. The functions in
-src/fit.stet that judge a record or a link are proved to find a problem exactly when there is one.
-The rest of these checks is only tested.
+Each change is checked for a link with a missing end, a record or a link that doesn't fit, a loss from
+the trash, and an editor's purge or change to a definition, though the proofs above say that there
+won't be one. The functions in src/fit.stet that judge a record or a link are proved to find a
+problem exactly when there is one. The rest of these checks is only tested.
 
 ## What's only tested
 
-- That an edit or a new definition is accepted whenever it should be, and saves what was sent. That
-  a fingerprint goes stale exactly when the damage changes, that the oldest entry can always be
+- That an edit or a new definition is accepted whenever it should be, and that a definition is
+  saved as it was sent.
+- That a fingerprint goes stale exactly when the damage changes, that the oldest entry can always be
   purged, and what the lists show. src/model.tests compares the server with a plain model over long
   random walks, which have one type with one field.
 - That a misspelled or misplaced fingerprint stops a deletion, how a group's size is counted, labels,
   and the problems that a refusal lists.
-- Races, crashes, disk faults, who may call each route, and that no request causes a panic.
-- The largest group, which test/run.stet deletes and restores on the built server.
+- Races, crashes, disk faults, that strangers are kept out and editors can't manage accounts, and that
+  no request causes a panic.
+- The largest group, which test/run.stet deletes and restores on the built server, and a link with
+  63,000 targets, which test/wide_link.stet empties. That a restore's cost for each record doesn't
+  grow with other links, types or records (src/trash.tests).
 
 To read the code, start with src/state.stet, src/deletion.stet and src/trash.stet. The routes are in
 src/api/, and src/validity.stet says what it means for records to fit.

@@ -1,6 +1,6 @@
-import server/scenarios { Reply, anonymous }
-import /src/roofers { with_roofers }
-import /src/scenes { put_type, set_values }
+import server/scenarios { Reply, TestClient, anonymous, fill_in_path, served_routes, stored_rows }
+import /src/roofers { Roofers, with_roofers }
+import /src/scenes { put_link, put_type, set_values }
 
 with scenarios
 
@@ -53,5 +53,102 @@ test "stray input is refused ahead of a 404, but not by the health check" {
   with_roofers(firm => {
     expect is_stray(firm.admin.delete("/trash/nothing?dry_run=1"))
     expect anonymous().get("/healthz?t=1").status() == 200
+  })
+}
+
+test "logging in and out ignore stray input, and other routes ignore the rest of a request" {
+  with_roofers(firm => {
+    path = "/records/{firm.roof}"
+    expect firm.editor.with_header("If-Match", `"x"`).call("GET", path, `{}`).status() == 200
+    expect firm.editor.with_header("X-Dry-Run", "1").patch("{path}?", `{}`).status() == 200
+    expect firm.editor.get("/nowhere?t=1").status() == 404
+
+    stranger = anonymous().with_header("If-Match", `"x"`)
+    expect stranger.post("/login?t=1", `{"name":"eve","password":"eve password"}`).status() == 200
+    expect firm.editor.with_header("If-Match", `"x"`).post("/logout?t=1", `{}`).status() == 204
+  })
+}
+
+// ## Every route
+
+// These tests find the routes by themselves. One takes no input unless it's given some here.
+data Route { method: Text, pattern: Text }
+
+fn strict_routes() -> List<Route> {
+  routes = served_routes().map(((method, pattern)) => Route { method, pattern })
+  expect routes.has(Route { method: "DELETE", pattern: "/trash/:id" })
+  routes.filter(route => route.pattern is not "/healthz" | "/login" | "/logout")
+}
+
+fn Route.takes_name(self, name: Str) -> Bool {
+  match "{@method} {@pattern}" {
+    "GET /trash" | "GET /types/:name/records" | "GET /records/:id/incoming" =>
+      name is "from" | "limit"
+    "DELETE /records/:id" => name == "fingerprint"
+    else => false
+  }
+}
+
+type Stray = query(Text) | body(Text) | if_match(Text)
+
+fn Route.strays(self, made_up: Str) -> List<Stray> {
+  var strays = List<Stray>()
+  for name in [made_up, "from", "limit", "fingerprint", "Limit"] {
+    if not @takes_name(name) { strays.push(:query("{name.percent_encode()}=1")) }
+  }
+
+  strays += [:query("dry_run"), :query("limit=1&fingerprint=1"), :query("limit=none&dry_run=")]
+  if @method != "GET" { strays += [:if_match(`"x"`), :if_match("*"), :if_match("")] }
+  if @method == "DELETE" or @pattern.ends_with("/restore") {
+    strays += [:body(`{}`), :body(" {made_up}")]
+  }
+
+  strays
+}
+
+fn Stray.send(self, client: TestClient, method: Str, path: Str) -> Reply {
+  match self {
+    :query(query) => client.call(method, "{path}?{query}", "")
+    :body(body) => client.call(method, path, body)
+    :if_match(tag) => client.with_header("If-Match", tag).call(method, path, "")
+  }
+}
+
+// For a path's parameter: one of each thing that a write could remove, and two that aren't there.
+fn path_values(firm: Roofers) -> List<Text> {
+  expect put_type(firm.admin, "spare", `{}`).status() == 201
+  expect put_link(firm.admin, "spare", "staff", "staff", "clear").status() == 201
+  member = firm.admin.get("/members").text_at("members.1.id")
+  ["spare", member, firm.cy, firm.trash(firm.ann), "nothing", "Not-a-name"]
+}
+
+test "every route refuses what it doesn't take, and changes nothing" (made_up: Text) {
+  set_time_limit(5m)
+  with_roofers(firm => {
+    values = path_values(firm)
+    before = stored_rows()
+    for route in strict_routes() {
+      for path in fill_in_path(route.pattern, values) {
+        for stray in route.strays(made_up) {
+          expect is_stray(stray.send(firm.admin, route.method, path))
+        }
+      }
+    }
+
+    expect stored_rows() == before
+  })
+}
+
+test "every route answers 401 and 403 ahead of stray input" {
+  with_roofers(firm => {
+    for route in strict_routes() {
+      path = fill_in_path(route.pattern, ["nothing"])[0]
+      is_forbidden = firm.editor.call(route.method, path, "").status() == 403
+      for stray in route.strays("dry_run") {
+        expect stray.send(anonymous(), route.method, path).status() == 401
+        reply = stray.send(firm.editor, route.method, path)
+        expect if is_forbidden { reply.status() == 403 } else { is_stray(reply) }
+      }
+    }
   })
 }

@@ -10,12 +10,10 @@
 - **Should every deletion need a fingerprint?** Here it's optional. One that's misspelled in the
   query, or sent in a body or `If-Match`, is refused. But a client that leaves it out, or puts it in
   a header of its own, deletes without the check.
-- **Should an edit be able to add or remove one target?** Here it replaces a link's whole list, and
-  `If-Match` is ignored. So a list that was read before a restore drops the restored link again. And
+- **Should an edit be able to add or remove one target?** Here it replaces a link's whole list.
+  So a list that was read before a restore drops the restored link again. And
   a link that restores have taken past the 7,400 or so targets that fit in a request can be edited
   only by cutting it down to that many.
-- **Should a purge or a restore refuse input that it doesn't know,** as a deletion does? Here it's
-  ignored, so `DELETE /trash/ID?dry_run=1` purges for good.
 - **Should editors see who made a deletion?** Here `deleted_by` is a member's id, which only an
   administrator can look up, and nobody once that member is removed.
 - **Should an editor have a quota?** Here they're trusted. One can fill the memory, or hold up other
@@ -32,6 +30,7 @@
 6. Nothing that was deleted is lost until an administrator purges it: no record, value or link, and
    no other record or definition that its restore needs.
 7. Only an administrator changes definitions or purges the trash, and a stranger sees nothing.
+8. A request that's refused for stray input changes nothing.
 
 ## Other rules
 - Everyone who's signed in sees and edits every record, and may restore anyone's deletion.
@@ -56,3 +55,5 @@
 - A page of large records may have fewer than `limit`, so go on until `next` is null. A `from` that
   isn't one of that list's gives the first page.
 - A record's label is the first 80 bytes of its first text field that has a value.
+- A path or a method that has no route gets 404 or 405, whatever is sent with it. A body over the
+  limit on a request gets 413, even on a write that takes none.

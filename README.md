@@ -44,13 +44,17 @@ api POST /trash/$entry/restore
 | `GET`, `PATCH /records/:id` | editor | An edit changes what it names: `null` empties a field, and a list of ids replaces a link's targets |
 | `GET /records/:id/incoming` | editor | The links that point at a record |
 | `GET /records/:id/deletion` | editor | The preview |
-| `DELETE /records/:id` | editor | Sends the group to the trash. With `?fingerprint=`, only if that preview still holds. Any other query, a body or `If-Match` gets 400 |
+| `DELETE /records/:id` | editor | Sends the group to the trash. With `?fingerprint=`, only if that preview still holds |
 | `GET /trash`, `GET /trash/:id` | editor | The deletions, newest first, or one with its records and reasons |
 | `POST /trash/:id/restore` | editor | Brings back the group and its cleared links, or says why it can't |
 | `DELETE /trash/:id` | admin | Purges it for good |
 
 The administrator is an editor too. A list of records, links or deletions takes `limit`, and `from`,
 which is the last page's `next`. A write that repeats an `idempotency-key` header is done only once.
+
+**Stray input** gets 400 `stray_input`, and changes nothing. That's a name in the query that the route
+doesn't take, a body on a write that takes none, or `If-Match` on any write. It comes after 401 and
+403, and before 404. Only the health check, logging in and logging out ignore it.
 
 **A field** has a `kind` (`text`, `number`, `boolean` or `date`), and may be `required` or `unique`.
 
@@ -98,6 +102,7 @@ tested.
   or a definition to be loosened.
 - **Only an administrator changes definitions or purges the trash.** The order of a type's fields,
   which decides labels, isn't covered.
+- **A request that's refused for stray input never reaches its route,** so it changes nothing.
 
 **Of each operation:**
 
@@ -133,8 +138,8 @@ problem exactly when there is one. The rest of these checks is only tested.
 - That a fingerprint goes stale exactly when the damage changes, that the oldest entry can always be
   purged, and what the lists show. src/model.tests compares the server with a plain model over long
   random walks, which have one type with one field.
-- That a misspelled or misplaced fingerprint stops a deletion, how a group's size is counted, labels,
-  and the problems that a refusal lists.
+- Which input is stray, such as a misspelled fingerprint. src/api/stray_input.tests tries every route.
+- How a group's size is counted, labels, and the problems that a refusal lists.
 - Races, crashes, disk faults, that strangers are kept out and editors can't manage accounts, and that
   no request causes a panic.
 - The largest group, which test/run.stet deletes and restores on the built server, and a link with

@@ -17,6 +17,7 @@ const bytes_per_value = 100
 // For the routes whose work grows with the stored data: a group, a type or one record's links.
 pub const large_work: http.Options = http.Options { cpu: 60s, time_limit: 120s, memory: 1 << 30 }
 
+pub const max_body = 256 << 10
 pub const max_change_bytes = 256 << 20
 
 pub fn is_within(state: State, plan: Plan, limits: Limits) -> Bool {

@@ -13,6 +13,7 @@ import ./api/accounts
 import ./api/definitions
 import ./api/deleting
 import ./api/records
+import ./api/stray_input
 import ./api/trash
 import ./limits
 import ./problems
@@ -39,7 +40,7 @@ pub fn main() {
   host = settings.host("HOST") else "127.0.0.1"
   port = settings.port("PORT") else 8080
   http_config = http.Config {
-    max_body: 256 << 10,
+    max_body: limits.max_body,
     staff_role: admin_role,
     logged_params: ["id", "name"],
   }
@@ -58,6 +59,7 @@ pub fn main() {
         problems.error_response,
         add_routes,
         store: database.upkeep(),
+        order: stray_input.Strict {},
       )
     })
   }

@@ -23,8 +23,10 @@ pub fn with_roofers(scene: fn(Roofers)) {
     expect put_link(admin, "team", "project", "staff", "clear").status() == 201
     expect put_link(admin, "lead", "project", "staff", "block", just_one).status() == 201
 
-    (ann, bo, cy, di) = (hire(admin, "Ann"), hire(admin, "Bo"), hire(admin, "Cy"), hire(admin, "Di"))
-    body = json.object()
+    (ann, bo, cy, di) =
+      (hire(admin, "Ann"), hire(admin, "Bo"), hire(admin, "Cy"), hire(admin, "Di"))
+    body = json
+      .object()
       .object("values", json.object().put("title", "Roof"))
       .object("links", json.object().put("team", [ann, bo]).put("lead", [di]))
     roof = admin.post("/types/project/records", body.finish()).text_at("id")

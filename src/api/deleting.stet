@@ -1,7 +1,6 @@
 // The routes that preview a deletion and carry it out.
 import error
 import json { Json }
-import url
 import server/http { Request, Response, SignedIn }
 import server/verbs { Verbs }
 import /src/deletion { Group }
@@ -81,26 +80,12 @@ fn describe(state: State, group: Group, id: Str, reason: Link?) -> Affected {
 data Confirmation { fingerprint: Text? }
 Confirmation is http.Query { null_is_none = false }
 
-// A deletion without a fingerprint isn't checked. So if one is misspelled or sent in the wrong
-// place, ignoring it would delete what nobody has previewed.
-fn has_stray_input(request: Request, body: http.Body) -> Bool {
-  (_, query) = request.target().cut('?')
-  url.parse_query(query else "").any(param => param.name != "fingerprint")
-    or not body.bytes.is_empty()
-    or request.header("if-match") is not none
-}
-
 fn delete(
   caller: SignedIn<Text>,
   request: Request,
   id: Str,
   confirmation: Confirmation,
-  body: http.Body,
 ) -> Response {
-  if has_stray_input(request, body) {
-    fail error.new(400, "A deletion takes nothing but ?fingerprint=.", code: "stray_input")
-  }
-
   database.write(request, caller, (state, tx) => {
     entry_id = tx.new_id()
     trash.delete(edit state, id, confirmation.fingerprint, entry_id, Stamp {

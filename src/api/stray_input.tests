@@ -41,6 +41,13 @@ test "a list refuses a filter that it doesn't have" {
   })
 }
 
+test "HEAD takes the same query as GET" {
+  with_roofers(firm => {
+    expect firm.editor.call("HEAD", "/trash?limit=2", "").status() == 200
+    expect firm.editor.call("HEAD", "/trash?name=Bo", "").status() == 400
+  })
+}
+
 test "an edit refuses If-Match" {
   with_roofers(firm => {
     careful = firm.editor.with_header("If-Match", `"x"`)
@@ -98,7 +105,7 @@ fn Route.strays(self, made_up: Str) -> List<Stray> {
   }
 
   strays += [:query("dry_run"), :query("limit=1&fingerprint=1"), :query("limit=none&dry_run=")]
-  if @method != "GET" { strays += [:if_match(`"x"`), :if_match("*"), :if_match("")] }
+  if @method != "GET" { strays += [:if_match(`"x"`), :if_match("*"), :if_match(" ")] }
   if @method == "DELETE" or @pattern.ends_with("/restore") {
     strays += [:body(`{}`), :body(" {made_up}")]
   }

@@ -41,7 +41,7 @@ api POST /trash/$entry/restore
 | `PUT`, `DELETE /types/:name` | admin | Defines, replaces or removes a type |
 | `PUT`, `DELETE /links/:name` | admin | The same for a link |
 | `GET`, `POST /types/:name/records` | editor | Lists records, oldest first, or creates one from `values` and `links` |
-| `GET`, `PATCH /records/:id` | editor | An edit changes what it names: `null` empties a field, and a list of ids replaces a link's targets |
+| `GET`, `PATCH /records/:id` | editor | An edit changes what it names in `values`, `links`, `add_links` and `remove_links` |
 | `GET /records/:id/incoming` | editor | The links that point at a record |
 | `GET /records/:id/deletion` | editor | The preview |
 | `DELETE /records/:id` | editor | Sends the group to the trash. With `?fingerprint=`, only if that preview still holds |
@@ -62,6 +62,13 @@ doesn't take, a body on a write that takes none, or `If-Match` on any write. It 
 and `max_targets` limit each source, and `max_sources` limits each target. When a target is deleted,
 `on_delete` says whether its sources `block` that, are deleted too (`cascade`) or lose the link
 (`clear`).
+
+**An edit** empties a field whose value is `null`. A list of ids in `links` replaces that link's
+targets. `add_links` and `remove_links` have the same shape, and change just the ids that they name,
+as in `{"add_links": {"team": ["…"]}}`. Adding a target that's there, or removing one that isn't, does
+nothing. Only the end result is judged, so one edit can swap the only target of a required link.
+Naming a link both in `links` and in one of the others, or both adding and removing one id on one
+link, gets 400 `conflicting_edit`.
 
 **A preview** has `can_delete`, a `fingerprint`, and the lists `deleted`, `cleared` and `blockers`.
 Each entry has a record's `id`, `type` and `label`, and the `chain` of links from it to the record

@@ -12,10 +12,36 @@ import ./values { Value, read_value }
 // Ids are this long, so anything longer can't be a record's.
 pub type Id = Text where it.size <= 32, "isn't a record's id"
 
-// A field or a link that's left out stays as it is. A null empties a field, and a list of ids
-// replaces a link's targets.
-pub data Changes { values: Map<Name, json.Tree> = Map(), links: Map<Name, List<Id>> = Map() }
+// Lists of ids, by the name of their link.
+pub type Targets = Map<Name, List<Id>>
+
+// A field or a link that's left out stays as it is, and a null empties a field. `links` replaces a
+// link's targets, while `add_links` and `remove_links` change just those that they name.
+pub data Changes {
+  values: Map<Name, json.Tree> = Map(),
+  links: Targets = Map(),
+  add_links: Targets = Map(),
+  remove_links: Targets = Map(),
+}
+
 pub Changes is Json
+
+spec fn names_target(lists: Targets, link: Link) -> Bool {
+  lists.get(link.name) is some(targets) and any target in targets { target == link.target }
+}
+
+// Whether it both replaces and edits a link, or both adds and removes a target.
+fn Changes.has_conflict(self) -> Bool {
+  claim result == any link: Link {
+    (@links.has(link.name) and (@add_links.has(link.name) or @remove_links.has(link.name)))
+      or (names_target(@add_links, link) and names_target(@remove_links, link))
+  }
+
+  @links.any((name, _) => @add_links.has(name) or @remove_links.has(name))
+    or @add_links.any((name, added) => {
+      @remove_links.get(name) is some(removed) and Set.of(added).has_any(Set.of(removed))
+    })
+}
 
 // What a field has to hold after an edit, given what it held before.
 spec fn wanted_value(sent: json.Tree?, field: Field?, was: Value?) -> Value? {
@@ -30,10 +56,14 @@ spec fn stored_value(state: State, id: Str, name: Str) -> Value? {
 
 // Whether a link has to be there after an edit of the record `id`.
 spec fn is_wanted(link: Link, changes: Changes, id: Str, before: State) -> Bool {
-  if link.source == id and changes.links.get(link.name) is some(targets) {
-    any target in targets { target == link.target }
-  } else {
+  if link.source != id {
     before.has_link(link)
+  } else if changes.links.has(link.name) {
+    names_target(changes.links, link)
+  } else if before.has_link(link) {
+    not names_target(changes.remove_links, link)
+  } else {
+    names_target(changes.add_links, link)
   }
 }
 
@@ -73,6 +103,17 @@ pub fn change(edit state: State, id: Str, changes: Changes) {
   claim if succeeds { state.keeps_rules(old state) }
   claim if succeeds { saves_just(changes, id, old state, state) }
   claim state.records.row(id)?.type_name == (old state).records.row(id)?.type_name
+  claim if changes.has_conflict() { fails }
+
+  // Unless its whole list is replaced, no target comes or goes without being named.
+  claim if succeeds {
+    every link: Link {
+      if state.has_link(link) != (old state).has_link(link) and not changes.links.has(link.name) {
+        link.source == id
+          and (names_target(changes.add_links, link) or names_target(changes.remove_links, link))
+      }
+    }
+  }
 
   apply(edit state, id, changes)
   proof if is_valid(old state) { stays_valid(old state, state) }
@@ -103,30 +144,61 @@ fn apply(edit state: State, id: Str, changes: Changes) {
     }
   }
 
+  claim if changes.has_conflict() { fails }
+
+  if changes.has_conflict() {
+    fail error.new(
+      400,
+      "An edit can't both replace a link and add or remove its targets, nor add and remove one target.",
+      code: "conflicting_edit",
+    )
+  }
+
   var record = error.found(state.records.get(id))
   set_values(edit record, id, state.type_of(record), changes.values)
+  check_link_names(state, id, record.type_name, changes)
   state.records.put(id, record)
   for name, targets in changes.links {
     invariant every link: Link {
       state.has_link(link)
-        == if _rest.has(link.name) {
-          (old state).has_link(link)
+        == if link.source == id and changes.links.has(link.name) and not _rest.has(link.name) {
+          names_target(changes.links, link)
         } else {
-          is_wanted(link, changes, id, old state)
+          (old state).has_link(link)
         }
-    }
-
-    if state.link_types.get(name)?.from != record.type_name {
-      fail Refusal.invalid_record.because([
-        Problem { problem: :unknown_link, record: id, link: name },
-      ])
     }
 
     set_targets(edit state, id, name, targets)
   }
 
+  state.remove_links(listed_links(id, changes.remove_links))
+  state.add_links(listed_links(id, changes.add_links))
+
   found = fit.record_problems(state, id, record) + fit.link_problems(state, state.links_from(id))
   refuse_if_any(found, :invalid_record)
+}
+
+fn check_link_names(state: State, id: Str, type_name: Str, changes: Changes) {
+  for name in changes.links.keys() + changes.add_links.keys() + changes.remove_links.keys() {
+    if state.link_types.get(name)?.from != type_name {
+      fail Refusal.invalid_record.because([
+        Problem { problem: :unknown_link, record: id, link: name },
+      ])
+    }
+  }
+}
+
+fn listed_links(source: Str, lists: Targets) -> List<Link> {
+  claim every link: Link {
+    result.has(link) == (link.source == source and names_target(lists, link))
+  }
+
+  var links = List<Link>()
+  for name, targets in lists {
+    links += targets.map(target => Link { source, name, target })
+  }
+
+  links
 }
 
 fn set_targets(edit state: State, source: Str, name: Str, targets: [Id]) {

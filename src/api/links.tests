@@ -1,5 +1,7 @@
 import json
-import server/scenarios { TestClient }
+import tasks
+import server/scenarios { Reply, TestClient }
+import /src/roofers { Roofers, with_roofers }
 import /src/scenes {
   links_body, log_in, post_record, put_link, put_type, refusal, set_targets, with_server,
 }
@@ -87,5 +89,130 @@ test "a link type that makes no sense is refused" {
         .status()
       == 400
     expect put_link(admin, "lead", "project", "person", "block", `"max_sources":0`).status() == 400
+  })
+}
+
+// ## Adding and removing targets
+
+// In `body`, the names of the staff stand for their ids.
+fn edit_roof(firm: Roofers, body: Str) -> Reply {
+  var sent: Text = body
+  for (name, id) in [("Ann", firm.ann), ("Bo", firm.bo), ("Cy", firm.cy), ("Di", firm.di)] {
+    sent = sent.replace(name, json.quote(id))
+  }
+
+  firm.editor.patch("/records/{firm.roof}", sent)
+}
+
+test "adding or removing a target doesn't undo a restore" {
+  with_roofers(firm => {
+    entry = firm.trash(firm.ann)
+    expect edit_roof(firm, `{"remove_links": {"team": [Ann]}}`).status() == 200
+    expect firm.targets("team") == [firm.bo]
+
+    expect firm.restore(entry).status() == 200
+    for _ in 0..2 {
+      expect edit_roof(firm, `{"add_links": {"team": [Cy]}}`).status() == 200
+      expect firm.targets("team") == [firm.ann, firm.bo, firm.cy]
+    }
+
+    expect edit_roof(firm, `{"remove_links": {"team": [Bo, Bo, Di, "nobody"]}}`).status() == 200
+    expect firm.targets("team") == [firm.ann, firm.cy] and firm.targets("lead") == [firm.di]
+  })
+}
+
+test "an edit is judged by its end result, and saved whole or not at all" {
+  with_roofers(firm => {
+    before = firm.show_roof().body
+    crowded =
+      edit_roof(firm, `{"values": {"title": "Gutter"}, "add_links": {"team": [Cy], "lead": [Cy]}}`)
+    expect refusal(crowded) == "422 too_many_targets"
+    expect crowded.text_at("error") == "invalid_record"
+      and crowded.text_at("problems.0.link") == "lead"
+    expect refusal(edit_roof(firm, `{"remove_links": {"lead": [Di]}}`)) == "422 too_few_targets"
+    expect firm.show_roof().body == before
+
+    swapped = edit_roof(firm, `{"add_links": {"lead": [Cy]}, "remove_links": {"lead": [Di]}}`)
+    expect swapped.status() == 200 and firm.targets("lead") == [firm.cy]
+  })
+}
+
+test "an edit that contradicts itself is refused" {
+  with_roofers(firm => {
+    before = firm.show_roof().body
+    for body in [
+      `{"links": {"team": [Ann]}, "add_links": {"team": [Cy]}}`,
+      `{"links": {"team": []}, "remove_links": {"team": []}}`,
+      `{"add_links": {"team": [Cy]}, "remove_links": {"team": [Cy]}}`,
+      `{"add_links": {"crew": [Di, Cy]}, "remove_links": {"crew": [Cy, Bo]}}`,
+    ] {
+      reply = edit_roof(firm, body)
+      expect reply.status() == 400 and reply.text_at("error") == "conflicting_edit"
+    }
+
+    expect firm.show_roof().body == before
+
+    // An id may be added to one link and removed from another.
+    moved =
+      `{"add_links": {"team": [Di], "lead": [Bo]}, "remove_links": {"team": [Bo], "lead": [Di]}}`
+    expect edit_roof(firm, moved).status() == 200
+    expect firm.targets("team") == [firm.ann, firm.di] and firm.targets("lead") == [firm.bo]
+  })
+}
+
+test "adding and removing need a link of the record's type, and adding needs a target that fits" {
+  with_roofers(firm => {
+    for list in ["add_links", "remove_links"] {
+      expect refusal(edit_roof(firm, "\{\"{list}\": \{\"crew\": []}}")) == "422 unknown_link"
+      expect refusal(firm.editor.patch("/records/{firm.bo}", "\{\"{list}\": \{\"team\": []}}"))
+        == "422 unknown_link"
+    }
+
+    expect refusal(edit_roof(firm, "\{\"add_links\": \{\"team\": [\"{firm.roof}\"]}}"))
+      == "422 wrong_type"
+
+    entry = firm.trash(firm.cy)
+    reply = edit_roof(firm, `{"add_links": {"team": [Cy]}}`)
+    expect refusal(reply) == "422 missing_record"
+      and reply.text_at("problems.0.trash_entry") == entry
+  })
+}
+
+test "a new record can't add or remove targets" {
+  with_roofers(firm => {
+    for body in [`{"add_links": {}}`, `{"remove_links": {}}`] {
+      expect firm.editor.post("/types/staff/records", body).status() == 400
+    }
+  })
+}
+
+test "a restore and edits of other targets at the same time all take effect" {
+  with_roofers(firm => {
+    entry = firm.trash(firm.ann)
+    statuses = simulate(only: [], () => tasks.map_index(4, turn => match turn {
+      0 => firm.restore(entry).status()
+      1 => edit_roof(firm, `{"remove_links": {"team": [Bo]}}`).status()
+      2 => edit_roof(firm, `{"add_links": {"team": [Cy]}}`).status()
+      else => edit_roof(firm, `{"add_links": {"team": [Di]}}`).status()
+    }))
+
+    expect statuses == [200, 200, 200, 200] and firm.targets("team") == [firm.ann, firm.cy, firm.di]
+  })
+}
+
+test "whatever fails, an edit with values and all three lists is saved whole or not at all" {
+  with_roofers(firm => {
+    before = firm.show_roof().body
+    body = """
+      \{"values": \{"title": "Gutter"}, "links": \{"lead": [Bo]},
+       "add_links": \{"team": [Cy]}, "remove_links": \{"team": [Bo]}}
+      """
+    reply = simulate(() => edit_roof(firm, body))
+
+    if firm.show_roof().text_at("values.title") == "Gutter" {
+      expect firm.targets("team") == [firm.ann, firm.cy] and firm.targets("lead") == [firm.bo]
+    } else {
+      expect firm.show_roof().body == before and reply.end is not :status(200..=499)
+    }
   })
 }

@@ -3,7 +3,8 @@ import error
 import json { Json }
 import server/http { Request, Response, SignedIn }
 import server/verbs { Verbs }
-import /src/records { Changes }
+import /src/records { Changes, Targets }
+import /src/schema { Name }
 import /src/state { Link, Record, State, database }
 import ./paging { Wanted }
 
@@ -39,10 +40,12 @@ fn view(state: State, id: Str, record: Record) -> RecordView {
 
 fn find(state: State, id: Str) -> RecordView { view(state, id, error.found(state.records.get(id))) }
 
-fn create(caller: SignedIn<Text>, request: Request, name: Str, changes: Changes) -> Response {
+data NewRecord is Json { values: Map<Name, json.Tree> = Map(), links: Targets = Map() }
+
+fn create(caller: SignedIn<Text>, request: Request, name: Str, new: NewRecord) -> Response {
   database.write(request, caller, (state, tx) => {
     id = tx.new_id()
-    records.create(edit state, id, name, changes)
+    records.create(edit state, id, name, Changes { values: new.values, links: new.links })
     http.json_of(201, find(state, id))
   })
 }

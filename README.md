@@ -149,9 +149,9 @@ problem exactly when there is one. The rest of these checks is only tested.
 - How a group's size is counted, labels, and the problems that a refusal lists.
 - Races, crashes, disk faults, that strangers are kept out and editors can't manage accounts, and that
   no request causes a panic.
-- The largest group, which test/run.stet deletes and restores on the built server, and a link with
-  63,000 targets, which test/wide_link.stet empties. That a restore's cost for each record doesn't
-  grow with other links, types or records (src/trash.tests).
+- The largest group, which test/run.stet deletes and restores on the built server, and wide links:
+  test/wide_link.stet takes one target off 10,002, and empties 63,000. That a restore's cost for each
+  record doesn't grow with other links, types or records (src/trash.tests).
 
 To read the code, start with src/state.stet, src/deletion.stet and src/trash.stet. The routes are in
 src/api/, and src/validity.stet says what it means for records to fit.

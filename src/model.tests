@@ -287,6 +287,53 @@ fn toggle(served: Served, edit model: Model, edge: Edge) {
   expect_if_valid(reply, 422, edit model, next)
 }
 
+// One list of an edit. An edit has at most one of each kind for a link.
+type ListKind = links | add_links | remove_links
+data TargetList { kind: ListKind, relation: Relation, targets: List<Node> }
+
+fn TargetList.contradicts(self, other: TargetList) -> Bool {
+  @relation == other.relation
+    and @kind != other.kind
+    and (@kind == :links or @targets.any(node => other.targets.has(node)))
+}
+
+fn edit_links(served: Served, edit model: Model, source: Node, lists: [TargetList]) {
+  var body = json.object()
+  for kind in ListKind.all {
+    var by_link = json.object()
+    for list in lists.filter(list => list.kind == kind) {
+      by_link = by_link.put(list.relation.name, list.targets.map(node => served.ids[node]))
+    }
+
+    body = body.object(kind.name, by_link)
+  }
+
+  reply = served.client.patch("/records/{served.ids[source]}", body.finish())
+  if lists.any(list => lists.any(other => list.contradicts(other))) {
+    expect reply.status() == 400 and reply.text_at("error") == "conflicting_edit"
+  } else if not model.live.has(source) {
+    expect reply.status() == 404
+  } else if lists.any(list => model.rules[Int(list.relation)] is none) {
+    expect reply.status() == 422 and reply.text_at("problems.0.problem") == "unknown_link"
+  } else {
+    var next = copy model
+    for list in lists { next.apply(source, list) }
+    expect_if_valid(reply, 422, edit model, next)
+  }
+}
+
+fn Model.apply(edit self, source: Node, list: TargetList) {
+  if list.kind == :links {
+    @edges.retain(edge => edge.source != source or edge.relation != list.relation)
+  }
+
+  for target in list.targets {
+    named = Edge { source, relation: list.relation, target }
+    @edges.retain(edge => edge != named)
+    if list.kind != :remove_links { @edges.push(named) }
+  }
+}
+
 fn set_code(served: Served, edit model: Model, node: Node, code: Code?) {
   reply = set_values(served.client, served.ids[node], "\{\"code\":{model.written(code)}}")
   if model.field is none {
@@ -376,6 +423,7 @@ fn define_link(served: Served, edit model: Model, relation: Relation, rule: Link
 
 type Action =
   | toggle(Edge)
+  | edit_links(Node, List<TargetList>)
   | set_code(Node, Code?)
   | preview(Node)
   | delete(Node)
@@ -389,6 +437,7 @@ type Action =
 fn act(edit served: Served, edit model: Model, action: Action) {
   match action {
     :toggle(edge) => if model.live.has(edge.source) { toggle(served, edit model, edge) }
+    :edit_links(source, lists) => edit_links(served, edit model, source, lists)
     :set_code(node, code) => if model.live.has(node) { set_code(served, edit model, node, code) }
     :preview(node) => preview(edit served, model, node)
     :delete(node) => delete(edit served, edit model, node)
@@ -426,6 +475,20 @@ fn any_link_rule(edit rng: random.Rng) -> LinkRule {
   }
 }
 
+fn any_lists(edit rng: random.Rng, node_count: Size) -> List<TargetList> {
+  var lists = List<TargetList>()
+  for relation in Set.of([pick(edit rng, Relation.all), pick(edit rng, Relation.all)]) {
+    for kind in ListKind.all {
+      if rng.below(if kind == :links { 8 } else { 2 }) > 0 { continue }
+      count = rng.below(3)
+      targets = List.filled_by(count, _ => Node(rng.below(node_count)))
+      lists.push(TargetList { kind, relation, targets })
+    }
+  }
+
+  lists
+}
+
 // Chance alone would seldom have every record fit a stricter definition. So these edit the records
 // first, as an administrator would.
 fn require_code(model: Model) -> List<Action> {
@@ -461,7 +524,7 @@ fn choose_actions(edit rng: random.Rng, model: Model) -> List<Action> {
   }
 
   code: Code? = if rng.below(3) == 0 { none } else { rng.below(node_count + 1) }
-  match rng.below(150) {
+  match rng.below(170) {
     0..=39 => [:toggle(Edge { source: node, relation, target: rng.below(node_count) })]
     40..=54 if rng.choice(model.edges) is some(edge) => [:toggle(edge)]
     55..=64 => [:set_code(node, code)]
@@ -478,6 +541,7 @@ fn choose_actions(edit rng: random.Rng, model: Model) -> List<Action> {
     101..=106 => List.filled_by(node_count, purged => Action.create(purged, code, node))
     107..=113 => [:preview(node)]
     114..=120 => [:delete(node)]
+    121..=140 => [:edit_links(node, any_lists(edit rng, node_count))]
     else => [:restore(node)]
   }
 }
@@ -513,7 +577,7 @@ fn walk(edit rng: random.Rng, node_count: Size, opening: [Action], turns: Size) 
 test "the server agrees with a plain model" (seed: Int) with scenarios {
   set_time_limit(5m)
   var rng = random.new(seed)
-  walk(edit rng, node_count: 5, opening: [], turns: 375)
+  walk(edit rng, node_count: 5, opening: [], turns: 425)
 }
 
 // This walk starts from one long line of cascades, with a link of any kind at its far end, and
@@ -541,5 +605,5 @@ test "the server agrees with a plain model where chains are cut" (seed: Int) wit
     opening += [:preview(0), :toggle(edge)]
   }
 
-  walk(edit rng, max_nodes, opening + [:delete(0)], turns: 30)
+  walk(edit rng, max_nodes, opening + [:delete(0)], turns: 34)
 }

@@ -43,6 +43,11 @@ pub fn put_link(api: web.Client, name: Str, definition: Str) {
 }
 
 pub fn set_targets(api: web.Client, id: Str, link: Str, targets: [Text]) {
-  body = json.object().object("links", json.object().put(link, targets)).finish()
+  edit_targets(api, id, "links", link, targets)
+}
+
+// `list` is "links", "add_links" or "remove_links".
+pub fn edit_targets(api: web.Client, id: Str, list: Str, link: Str, targets: [Text]) {
+  body = json.object().object(list, json.object().put(link, targets)).finish()
   _ = api.request("/records/{id}", web.Request { method: "PATCH", body: :json(body) })
 }

@@ -75,6 +75,9 @@ Each entry has a record's `id`, `type` and `label`, and the `chain` of links fro
 that was chosen. After 8 links `chain_is_cut` is true, and the chain goes on in its last target's
 entry.
 
+**An entry in the trash** says who made the deletion, by the member's id in `deleted_by` and their name
+in `deleted_by_name`.
+
 **A refusal** has an `error` and a `message`. One about records also lists up to 100 `problems`, such
 as `{"problem": "value_taken", "record": "…", "field": "name", "other": "…"}`. src/problems.stet has
 them all.

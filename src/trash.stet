@@ -10,7 +10,8 @@ import ./state { Link, Record, State }
 import ./staying_valid { stays_valid }
 import ./validity { count_fits, has_fitting_targets, has_fitting_values, is_valid, link_fits }
 
-pub data Stamp { by: Text, at: Moment }
+// `by` is a member's id. Their name is kept too, to outlast them, but older entries don't have it.
+pub data Stamp { by: Text, at: Moment, by_name: Text? = none }
 
 // One deletion, with all that it takes to undo it.
 pub data Entry { group: Group, records: Map<Text, Record>, deleted: Stamp }

@@ -88,11 +88,8 @@ fn delete(
 ) -> Response {
   database.write(request, caller, (state, tx) => {
     entry_id = tx.new_id()
-    trash.delete(edit state, id, confirmation.fingerprint, entry_id, Stamp {
-      by: tx.user_id,
-      at: tx.now,
-    })
-
-    http.json_of(200, trash_routes.find_summary(state, entry_id))
+    stamp = Stamp { by: tx.user_id, at: tx.now, by_name: tx.members.get(tx.user_id)?.name }
+    trash.delete(edit state, id, confirmation.fingerprint, entry_id, stamp)
+    http.json_of(200, trash_routes.find_summary(state, tx.members, entry_id))
   })
 }

@@ -3,6 +3,7 @@ import error
 import format
 import json { Json }
 import server/http { Request, Response, SignedIn, Staff }
+import server/members { Members }
 import server/verbs { Verbs }
 import /src/state { Link, State, database }
 import /src/trash { Entry }
@@ -21,6 +22,7 @@ pub data Summary {
   root: Text,
   label: Text?,
   deleted_by: Text,
+  deleted_by_name: Text?,
   deleted_at: Moment,
   deleted_count: Int,
   cleared_count: Int,
@@ -28,29 +30,35 @@ pub data Summary {
 
 pub Summary is Json { writes_null = true }
 
-fn summary(state: State, id: Str, entry: Entry) -> Summary {
+fn summary(state: State, accounts: Members, id: Str, entry: Entry) -> Summary {
   Summary {
     id,
     root: entry.group.root,
     label: damage.label(state, entry.records[entry.group.root]),
     deleted_by: entry.deleted.by,
+    deleted_by_name: entry.deleted.by_name else accounts.get(entry.deleted.by)?.name,
     deleted_at: entry.deleted.at,
     deleted_count: entry.records.size,
     cleared_count: entry.group.cleared.size,
   }
 }
 
-pub fn find_summary(state: State, id: Str) -> Summary {
-  error.found(state.trash.read(id, entry => summary(state, id, entry)))
+pub fn find_summary(state: State, accounts: Members, id: Str) -> Summary {
+  error.found(state.trash.read(id, entry => summary(state, accounts, id, entry)))
 }
 
 data TrashPage { entries: List<Summary>, next: Text? }
 TrashPage is Json { writes_null = true }
 
 fn list(_: SignedIn<Text>, request: Request, wanted: Wanted) -> TrashPage {
+  accounts = database.members()
   database.read(request, state => {
     newest_first = state.trash.all().reversed()
-    page = newest_first.page(wanted.from, wanted.limit, (id, entry) => summary(state, id, entry))
+    page = newest_first.page(
+      wanted.from,
+      wanted.limit,
+      (id, entry) => summary(state, accounts, id, entry),
+    )
     TrashPage { entries: page.items, next: page.next }
   })
 }
@@ -62,6 +70,7 @@ data EntryView is Json {
 }
 
 fn show(_: SignedIn<Text>, request: Request, id: Str) -> EntryView {
+  accounts = database.members()
   database.read(request, state => {
     entry = error.found(state.trash.get(id))
     deleted = entry.group.reasons.map((member, reason) => {
@@ -69,7 +78,7 @@ fn show(_: SignedIn<Text>, request: Request, id: Str) -> EntryView {
     })
 
     EntryView {
-      summary: format.Flat(summary(state, id, entry)),
+      summary: format.Flat(summary(state, accounts, id, entry)),
       deleted,
       cleared: entry.group.cleared,
     }
@@ -77,8 +86,8 @@ fn show(_: SignedIn<Text>, request: Request, id: Str) -> EntryView {
 }
 
 fn restore(caller: SignedIn<Text>, request: Request, id: Str) -> Response {
-  database.write(request, caller, (state, _) => {
-    restored = find_summary(state, id)
+  database.write(request, caller, (state, tx) => {
+    restored = find_summary(state, tx.members, id)
     trash.restore(edit state, id)
     http.json_of(200, restored)
   })

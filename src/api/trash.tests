@@ -1,6 +1,9 @@
-import server/scenarios { Reply, kill, start }
+import tasks
+import server/rules
+import server/saved_state
+import server/scenarios { Reply, kill, main_host, start }
 import /src/company { Company, with_company }
-import /src/scenes { put_link, put_type, refusal, set_targets, set_values }
+import /src/scenes { new_editor, put_link, put_type, refusal, set_targets, set_values }
 
 with scenarios
 
@@ -121,5 +124,80 @@ test "a purge can't strand an older entry" {
     for entry in [older, later] {
       expect company.admin.delete("/trash/{entry}").status() == 204
     }
+  })
+}
+
+// ## Who deleted it
+
+test "any editor sees the deleter's name, even after that member is removed" {
+  with_company(company => {
+    deleted = new_editor(company.admin, "desk").delete("/records/{company.bo}")
+    entry = deleted.text_at("id")
+    expect deleted.text_at("deleted_by_name") == "desk"
+
+    expect company.admin.delete("/members/{deleted.text_at("deleted_by")}").status() == 204
+    kill()
+    start([])
+    expect company.editor.get("/trash").text_at("entries.0.deleted_by_name") == "desk"
+    expect company.editor.get("/trash/{entry}").text_at("deleted_by_name") == "desk"
+    expect company.restore(entry).text_at("deleted_by_name") == "desk"
+    expect company.editor.get("/members").status() == 403
+  })
+}
+
+test "a deletion that races its member's removal has their name, or is refused" {
+  with_company(company => {
+    desk = new_editor(company.admin, "desk")
+    member = company.admin.get("/members").text_at("members.2.id")
+    replies = simulate(only: [], () => tasks.map_index(2, turn => {
+      if turn == 0 {
+        company.admin.delete("/members/{member}")
+      } else {
+        desk.delete("/records/{company.bo}")
+      }
+    }))
+
+    expect replies[0].status() == 204 and desk.get("/trash").status() == 401
+    if company.is_live(company.bo) {
+      expect replies[1].status() == 401
+    } else {
+      expect replies[1].text_at("deleted_by_name") == "desk"
+    }
+  })
+}
+
+// Stops the server, and saves a deletion as it did before it kept names.
+fn delete_without_name(id: Str, entry: Str, member: Str) {
+  kill()
+  main_host().run_function(() => {
+    with saved_state.Store = database.open() {
+      database.change(rules.no_caller(), (state, tx) => {
+        trash.delete(edit state, id, none, entry, trash.Stamp { by: member, at: tx.now })
+      })
+    }
+  })
+
+  start([])
+}
+
+test "an older entry has the name while its member exists, and is restored exactly" {
+  with_company(company => {
+    _ = new_editor(company.admin, "desk")
+    member = company.admin.get("/members").text_at("members.2.id")
+    before = company.snapshot()
+    delete_without_name(company.roof, "old", member)
+
+    // A new member who has the same name is someone else.
+    is_removed = each(false, true)
+    if is_removed {
+      expect company.admin.delete("/members/{member}").status() == 204
+      _ = new_editor(company.admin, "desk")
+    }
+
+    name = if is_removed { "null" } else { `"desk"` }
+    expect company.editor.get("/trash").json_at("entries.0.deleted_by_name") == name
+    expect company.editor.get("/trash/old").json_at("deleted_by_name") == name
+    expect company.restore("old").json_at("deleted_by_name") == name
+    expect company.snapshot() == before
   })
 }

@@ -91,9 +91,9 @@ memory, and the largest group needs about 500 MB more.
 ## What's proved
 
 The proofs take the store library's word for what its tables and indexes do. They cover the calls
-that return, so they don't rule out a panic or running out of time, which saves nothing. They stop
-short of HTTP: reading a request, handing it to the proved function and writing its JSON are only
-tested.
+that return, so they don't rule out a panic or running out of time, which saves nothing. All but the
+one on stray input stop short of HTTP: reading a request, handing it to the proved function and
+writing its JSON are only tested.
 
 **After any request to any route,** including one that's added later, on data that began empty:
 
@@ -118,6 +118,9 @@ tested.
 
 - **Creating or editing a record saves the values and targets that were sent,** if it's accepted, and
   leaves every other value, link and record alone. Reading a value from its JSON is only tested.
+- **`add_links` and `remove_links` change no target that they don't name,** nor the trash. An edit
+  that contradicts itself is refused. That a refused edit saves nothing is the store's job, and is
+  only tested.
 - **A deletion's plan is exact.** It has the chosen record and all that cascades from it, each with a
   real chain of reasons, and nothing else. Its cleared links and its blockers are just the clearing
   and blocking links that enter the group from outside. The search for the group ends.
@@ -149,6 +152,7 @@ problem exactly when there is one. The rest of these checks is only tested.
   purged, and what the lists show. src/model.tests compares the server with a plain model over long
   random walks, which have one type with one field.
 - Which input is stray, such as a misspelled fingerprint. src/api/stray_input.tests tries every route.
+- The deleter's name, including on an entry that was saved without one.
 - How a group's size is counted, labels, and the problems that a refusal lists.
 - Races, crashes, disk faults, that strangers are kept out and editors can't manage accounts, and that
   no request causes a panic.

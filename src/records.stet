@@ -32,10 +32,13 @@ spec fn names_target(lists: Targets, link: Link) -> Bool {
 
 // Whether it both replaces and edits a link, or both adds and removes a target.
 fn Changes.has_conflict(self) -> Bool {
-  claim result == any link: Link {
-    (@links.has(link.name) and (@add_links.has(link.name) or @remove_links.has(link.name)))
-      or (names_target(@add_links, link) and names_target(@remove_links, link))
-  }
+  claim result
+    == ((any name: Text {
+      @links.has(name) and (@add_links.has(name) or @remove_links.has(name))
+    })
+      or any name, added in @add_links {
+        @remove_links.get(name) is some(removed) and any id in added { removed.has(id) }
+      })
 
   @links.any((name, _) => @add_links.has(name) or @remove_links.has(name))
     or @add_links.any((name, added) => {
@@ -195,6 +198,11 @@ fn listed_links(source: Str, lists: Targets) -> List<Link> {
 
   var links = List<Link>()
   for name, targets in lists {
+    invariant every link: Link {
+      links.has(link)
+        == (link.source == source and not _rest.has(link.name) and names_target(lists, link))
+    }
+
     links += targets.map(target => Link { source, name, target })
   }
 

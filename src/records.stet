@@ -152,7 +152,7 @@ fn apply(edit state: State, id: Str, changes: Changes) {
   if changes.has_conflict() {
     fail error.new(
       400,
-      "An edit can't both replace a link and add or remove its targets, nor add and remove one target.",
+      "An edit can't both replace and change one link, nor both add and remove one target.",
       code: "conflicting_edit",
     )
   }

@@ -41,6 +41,14 @@ test "a list refuses a filter that it doesn't have" {
   })
 }
 
+test "each list takes `from` and `limit`" {
+  with_roofers(firm => {
+    for path in ["/types/staff/records", "/records/{firm.bo}/incoming", "/trash"] {
+      expect firm.editor.get("{path}?from=&limit=2").status() == 200
+    }
+  })
+}
+
 test "HEAD takes the same query as GET" {
   with_roofers(firm => {
     expect firm.editor.call("HEAD", "/trash?limit=2", "").status() == 200

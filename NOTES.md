@@ -5,10 +5,11 @@ None.
 
 ## Rules that must always hold
 1. No live record points at a missing one, even when links form circles.
-2. If nothing has changed in between, a deletion affects exactly the records in its preview.
-3. A deletion takes only what a chain of cascading links leads to, empties only links that are set
-   to clear, and never gets past a blocking link.
-4. A restore brings back the whole group and its cleared links, or changes nothing.
+2. If nothing has changed in between, a deletion affects exactly the records in its preview, and a
+   handover does exactly what its preview showed.
+3. A plain deletion takes only what a chain of cascading links leads to, and never gets past a
+   blocking link. No deletion empties a link that isn't set to clear.
+4. A restore brings back the whole group and its cleared and moved links, or changes nothing.
 5. Live records always fit their definitions: no unique value is held twice, and no link has more or
    fewer records than it allows.
 6. Nothing that was deleted is lost until an administrator purges it: no record, value or link, and
@@ -18,6 +19,11 @@ None.
 9. An edit by `add_links` or `remove_links` changes no target that it doesn't name, and is saved
    whole or not at all.
 10. What an earlier version put in the trash can still be restored exactly.
+11. A handover deletes only the chosen record, and every other record but the heir that pointed at it
+    then points at the heir, by the same link. Or else nothing changes.
+12. Straight after a handover, its restore is never refused, and leaves every record and link exactly
+    as before.
+13. A restore takes from the heir only the links that its handover added.
 
 ## Other rules
 - Everyone who's signed in sees and edits every record, and may restore anyone's deletion.
@@ -29,7 +35,7 @@ None.
   named in `remove_links` meanwhile.
 - `conflicting_edit` depends on the body alone, so it comes before 404 and 422. An empty list still
   names its link.
-- Deleting any one target of a cascading link deletes the source, even if it has other targets.
+- A plain deletion of any one target of a cascading link deletes the source, even if it has others.
 - A blocking link from inside the group doesn't block, so a circle can be deleted together.
 - A link that's cleared can't have `min_targets`, since clearing it could break that.
 - To get required links in a circle, link the records first and then set `min_targets`.
@@ -41,12 +47,20 @@ None.
   administrator can loosen one to let it through.
 - A restore is refused while a record at the other end of one of its links is in the trash. The
   refusal names the entry to restore first.
-- A restore is refused when a cleared link can't come back, as when its source has no room left.
+- A handover's restore waits for its heir in the same way, even if no link moved. That problem is
+  listed first, with the deleted record in `record` and no `link`.
+- A restore is refused when a cleared or moved link can't come back, as when its source has no room
+  left.
+- A link that a handover added goes with its restore, even if it was removed and made again meanwhile,
+  or a later handover to the same heir found it there.
+- A handover's `too_many_sources` is listed for each link that it would add to the heir. A preview
+  lists its problems even when there's a blocker too, and the blocker isn't one of them.
 - The trash keeps an entry until it's purged.
-- An entry can't be purged while an older one needs its records, so purge the oldest first.
+- An entry can't be purged while an older one needs its records, for a link or as its heir, so purge
+  the oldest first.
 - A fingerprint is optional, since a deletion can be undone. A deletion without one acts on the
-  records as they are then. It covers which records go and which links are cleared, and not their
-  values.
+  records as they are then. It covers which records go and which links are cleared or moved, and not
+  their values.
 - `deleted_by_name` stays after its member is removed. An entry that was saved before names were kept
   shows the name while its member exists, and otherwise null.
 - When a new record is refused, its problems name the id that it would have had.

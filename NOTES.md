@@ -61,6 +61,7 @@ None.
 - A fingerprint is optional, since a deletion can be undone. A deletion without one acts on the
   records as they are then. It covers which records go and which links are cleared or moved, and not
   their values.
+- A `hand_to` that's sent twice, or isn't UTF-8, gets 400 like any query that can't be read.
 - `deleted_by_name` stays after its member is removed. An entry that was saved before names were kept
   shows the name while its member exists, and otherwise null.
 - When a new record is refused, its problems name the id that it would have had.

@@ -1,8 +1,11 @@
 // Works out what deleting a record would do. The preview shows this plan and the deletion carries
 // it out, so the two can't disagree.
 import codec
+import error
 import json
 import sha256
+import ./handover
+import ./limits
 import ./schema { OnDelete }
 import ./state { Link, State }
 
@@ -10,12 +13,18 @@ import ./state { Link, State }
 // none for the root itself.
 pub data Reason { link: Link?, depth: Size }
 
+// `had_heir` says that a moved link's source already had the heir on that link, and so gained
+// nothing.
+pub data Move { had_heir: Bool }
+
 // All that goes to the trash together.
 pub data Group {
-  root: Text,                  // the record that the editor chose
-  reasons: Map<Text, Reason>,  // the records, by id, nearest first
-  own_links: List<Link>,       // every link whose source is in the group
-  cleared: List<Link>,         // links into the group from records that stay
+  root: Text,                      // the record that the editor chose
+  reasons: Map<Text, Reason>,      // the records, by id, nearest first
+  own_links: List<Link>,           // every link whose source is in the group
+  cleared: List<Link>,             // links into the group from records that stay
+  heir: Text? = none,              // none for a plain deletion
+  moved: Map<Link, Move> = Map(),  // links to the root that the heir takes over
 }
 
 // The deletion can go ahead only if there are no blockers.
@@ -51,8 +60,22 @@ spec fn Group.is_entered_by(self, link: Link) -> Bool {
   @reasons.has(link.target) and not @reasons.has(link.source)
 }
 
-pub fn plan(state: State, root: Str) -> Plan {
+// Makes the refusals that a preview and a deletion share.
+pub fn checked_plan(state: State, root: Str, heir: Text?) -> Plan {
+  if not state.records.has(root) { fail error.not_found() }
+  if heir is some(id) { handover.check_heir(state, root, id) }
+  planned = plan(state, root, heir)
+  limits.check_size(state, planned)
+  planned
+}
+
+pub fn plan(state: State, root: Str, heir: Text? = none) -> Plan {
+  if heir is some(id) { handover.plan(state, root, id) } else { plain_plan(state, root) }
+}
+
+fn plain_plan(state: State, root: Str) -> Plan {
   claim result.group.root == root and result.group.reasons.has(root)
+  claim result.group.heir is none and result.group.moved.is_empty()
   claim is_closed(state, result.group.reasons) and is_justified(state, root, result.group.reasons)
   claim every link: Link {
     result.group.own_links.has(link)
@@ -98,7 +121,7 @@ pub fn plan(state: State, root: Str) -> Plan {
 
   cleared = incoming.filter(link => on_delete(state, link) == :clear)
   blockers = incoming.filter(link => on_delete(state, link) == :block)
-  Plan { group: Group { root, reasons, own_links, cleared }, blockers }
+  Plan { group: Group { root, reasons, own_links, cleared, heir: none, moved: Map() }, blockers }
 }
 
 // Follows cascading links backward from the root. It goes a level at a time, so that each record
@@ -147,13 +170,23 @@ fn spread(state: State, root: Str) -> Map<Text, Reason> {
   reasons
 }
 
-fn on_delete(state: State, link: Link) -> OnDelete {
+pub fn on_delete(state: State, link: Link) -> OnDelete {
   state.link_types.get(link.name)?.on_delete
     else panic("a link type isn't removed while it's in use")
 }
 
 // Every link that goes with the group, and comes back with it.
-pub fn Group.links(self) -> List<Link> { @own_links + @cleared }
+pub fn Group.links(self) -> List<Link> { @own_links + @cleared + @moved.keys() }
+
+// The links to the heir that a handover adds, and that its restore removes.
+pub fn Group.added_links(self) -> List<Link> {
+  heir = @heir else return []
+  @moved.filter_map((link, move) => if move.had_heir {
+    none
+  } else {
+    Link { ..link, target: heir }
+  })
+}
 
 spec fn Group.step_after(self, first: Link?, steps: [Link]) -> Link? {
   last = steps.last() else return first
@@ -185,6 +218,10 @@ pub fn Group.chain(self, first: Link?, max_steps: Size) -> List<Link> {
 }
 
 // Two groups have the same fingerprint if they delete the same records and clear the same links.
+// A handover's also covers its heir and its moves.
 pub fn Group.fingerprint(self) -> Text {
-  codec.hex(sha256.sha256(json.encode((@reasons.keys().sorted(), @cleared.sorted()))))
+  damage = (@reasons.keys().sorted(), @cleared.sorted())
+  moves = @moved.map((link, move) => (copy link, move.had_heir)).sorted()
+  text = if @heir is some(heir) { json.encode((damage, heir, moves)) } else { json.encode(damage) }
+  codec.hex(sha256.sha256(text))
 }

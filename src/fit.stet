@@ -118,6 +118,13 @@ pub fn link_type_problems(state: State, name: Str, definition: LinkType) -> List
   found
 }
 
+pub fn count_problems(state: State, links: [Link]) -> List<Problem> {
+  claim result.is_empty() == every link in links { count_fits(state, link.source, link.name) }
+
+  ends = Set.of(links.map(link => (link.source, link.name))).keys()
+  ends.filter_map(((source, name)) => count_problem(state, source, name))
+}
+
 // Checks how many targets one source has.
 pub fn count_problem(state: State, source: Str, name: Str) -> Problem? {
   claim (result is none) == count_fits(state, source, name)

@@ -22,7 +22,11 @@ pub const max_change_bytes = 256 << 20
 
 pub fn is_within(state: State, plan: Plan, limits: Limits) -> Bool {
   group = plan.group
-  rows = group.reasons.size + group.own_links.size + group.cleared.size + plan.blockers.size
+  rows = group.reasons.size
+    + group.own_links.size
+    + group.cleared.size
+    + group.moved.size
+    + plan.blockers.size
   rows <= limits.max_rows
     and group.reasons.keys().sum(id => value_bytes(state, id)) <= limits.max_value_bytes
 }

@@ -199,7 +199,7 @@ fn conflicts(draft: State, entry: Entry) -> List<Problem> {
   fit.link_problems(draft, links)
     + record_conflicts(draft, entry.records)
     // A record whose link was cleared may have been given other targets since.
-    + count_conflicts(draft, links.filter(link => not entry.records.has(link.source)))
+    + fit.count_problems(draft, links.filter(link => not entry.records.has(link.source)))
 }
 
 fn record_conflicts(draft: State, records: Map<Text, Record>) -> List<Problem> {
@@ -214,13 +214,6 @@ fn record_conflicts(draft: State, records: Map<Text, Record>) -> List<Problem> {
   }
 
   found
-}
-
-fn count_conflicts(draft: State, links: [Link]) -> List<Problem> {
-  claim result.is_empty() == every link in links { count_fits(draft, link.source, link.name) }
-
-  ends = Set.of(links.map(link => (link.source, link.name))).keys()
-  ends.filter_map(((source, name)) => fit.count_problem(draft, source, name))
 }
 
 // Nothing calls this. It states that a deletion can always be undone straight away, and exactly.

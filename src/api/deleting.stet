@@ -1,10 +1,12 @@
 // The routes that preview a deletion and carry it out.
-import error
+import format
 import json { Json }
 import server/http { Request, Response, SignedIn }
 import server/verbs { Verbs }
 import /src/deletion { Group }
+import /src/handover
 import /src/limits
+import /src/problems { Problem }
 import /src/state { Link, State, database }
 import /src/trash { Stamp }
 import ./damage { Affected }
@@ -15,22 +17,31 @@ pub fn add_routes(edit router: http.Router<Text>) {
   router.write("DELETE /records/:id", delete)
 }
 
-// A record is in `cleared` or `blockers` once for each such link, which begins its chain.
+data Moved is Json { affected: format.Flat<Affected>, had_heir: Bool }
+
+// A record is in `cleared`, `moved` or `blockers` once for each such link, which begins its chain.
 data Preview is Json {
   can_delete: Bool,
   fingerprint: Text,
   deleted: List<Affected>,
   cleared: List<Affected>,
+  moved: List<Moved>,
   blockers: List<Affected>,
+  problems: List<Problem>,
 }
 
-fn preview(_: SignedIn<Text>, request: Request, id: Str) -> Preview {
-  database.read(request, state => preview_of(state, id))
+// An empty heir is a wrong one, so that a client's slip can't turn a handover into a plain
+// deletion.
+data Proposal { hand_to: Text? }
+Proposal is http.Query { null_is_none = false }
+
+fn preview(_: SignedIn<Text>, request: Request, id: Str, proposal: Proposal) -> Preview {
+  database.read(request, state => preview_of(state, id, proposal.hand_to))
 }
 
 // Shows the very plan that `trash.delete` is proved to carry out.
-fn preview_of(state: State, id: Str) -> Preview {
-  spec planned = deletion.plan(state, id)
+fn preview_of(state: State, id: Str, heir: Text?) -> Preview {
+  spec planned = deletion.plan(state, id, heir)
   claim succeeds
     == (state.records.row(id) is not none and limits.is_within(state, planned, limits.Limits {}))
   claim if succeeds {
@@ -47,16 +58,19 @@ fn preview_of(state: State, id: Str) -> Preview {
     shows_links(state, planned.group, result.blockers, planned.blockers)
   }
 
-  if not state.records.has(id) { fail error.not_found() }
-  plan = deletion.plan(state, id)
-  limits.check_size(state, plan)
-  deletion.Plan { group, blockers } = plan
+  deletion.Plan { group, blockers } = deletion.checked_plan(state, id, heir)
+  conflicts = handover.conflicts(state, group)
   Preview {
-    can_delete: blockers.is_empty(),
+    can_delete: blockers.is_empty() and conflicts.is_empty(),
     fingerprint: group.fingerprint(),
     deleted: group.reasons.map((member, reason) => describe(state, group, member, reason.link)),
     cleared: group.cleared.map(link => describe(state, group, link.source, link)),
+    moved: group.moved.map((link, move) => Moved {
+      affected: format.Flat(describe(state, group, link.source, link)),
+      had_heir: move.had_heir,
+    }),
     blockers: blockers.map(link => describe(state, group, link.source, link)),
+    problems: conflicts,
   }
 }
 

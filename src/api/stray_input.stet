@@ -9,6 +9,7 @@ table takes_query_name(route: Str, name: Str) -> Bool {
   "GET /types/:name/records"  | "from" or "limit" => true
   "GET /records/:id/incoming" | "from" or "limit" => true
   "GET /trash"                | "from" or "limit" => true
+  "GET /records/:id/deletion" | "hand_to"         => true
   "DELETE /records/:id"       | "fingerprint"     => true
   _                           | _                 => false
 }

@@ -99,6 +99,7 @@ fn Route.takes_name(self, name: Str) -> Bool {
   match "{@method} {@pattern}" {
     "GET /trash" | "GET /types/:name/records" | "GET /records/:id/incoming" =>
       name is "from" | "limit"
+    "GET /records/:id/deletion" => name == "hand_to"
     "DELETE /records/:id" => name == "fingerprint"
     else => false
   }
@@ -108,7 +109,7 @@ type Stray = query(Text) | body(Text) | if_match(Text)
 
 fn Route.strays(self, made_up: Str) -> List<Stray> {
   var strays = List<Stray>()
-  for name in [made_up, "from", "limit", "fingerprint", "Limit"] {
+  for name in [made_up, "from", "limit", "fingerprint", "hand_to", "Limit"] {
     if not @takes_name(name) { strays.push(:query("{name.percent_encode()}=1")) }
   }
 

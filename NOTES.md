@@ -48,7 +48,7 @@ None.
 - A restore is refused while a record at the other end of one of its links is in the trash. The
   refusal names the entry to restore first.
 - A handover's restore waits for its heir in the same way, even if no link moved. That problem is
-  listed first, with the deleted record in `record` and no `link`.
+  listed alone, with the deleted record in `record` and no `link`.
 - A restore is refused when a cleared or moved link can't come back, as when its source has no room
   left.
 - A link that a handover added goes with its restore, even if it was removed and made again meanwhile,

@@ -58,3 +58,17 @@ pub fn Builders.snapshot(self) -> List<Text> {
 pub fn Builders.preview(self, id: Str, heir: Str) -> Reply {
   @editor.get("/records/{id}/deletion?hand_to={heir}")
 }
+
+// `rest` is any more of the query, such as "&fingerprint=x".
+pub fn Builders.hand_over(self, id: Str, heir: Str, rest: Str = "") -> Reply {
+  @editor.delete("/records/{id}?hand_to={heir}{rest}")
+}
+
+pub fn Builders.restore(self, entry: Str) -> Reply { @editor.post("/trash/{entry}/restore", "") }
+
+pub fn Builders.purge(self, entry: Str) -> Reply { @admin.delete("/trash/{entry}") }
+
+// The targets of the four links that have Ann at the start.
+pub fn Builders.anns_places(self) -> List<List<Text>> {
+  ["lead", "team", "sponsor"].map(link => @targets(@roof, link)) + [@targets(@wall, "team")]
+}

@@ -49,3 +49,12 @@ pub fn conflicts(state: State, group: Group) -> List<Problem> {
   found = fit.link_problems(draft, added) + fit.count_problems(draft, group.moved.keys())
   copy found.first_items(max_listed)
 }
+
+// A restore waits for the heir even if no link moved. An heir that came back afterwards could bring
+// with it the links that the restore has to remove.
+pub fn missing_heir(state: State, group: Group) -> List<Problem> {
+  heir = group.heir else return []
+  if state.records.has(heir) { return [] }
+  trash_entry = state.trash_entry_of(heir)
+  [Problem { problem: :missing_record, record: group.root, other: heir, trash_entry }]
+}

@@ -1,5 +1,5 @@
 import json
-import server/scenarios { Reply }
+import server/scenarios { Reply, kill, start }
 import ./builders { Builders, with_builders }
 import ./scenes { put_link, set_values }
 
@@ -83,18 +83,218 @@ test "a preview shows both a link from the heir that blocks, and what wouldn't f
 
 test "the heir has to be another live record of the same type" {
   with_builders(firm => {
-    expect firm.editor.delete("/records/{firm.cy}").status() == 200
+    plain = firm.editor.delete("/records/{firm.cy}")
+    expect plain.json_at("handed_to") == "null" and plain.int_at("moved_count") == 0
     before = firm.snapshot()
     for heir in [firm.ann, firm.roof, firm.cy, "nothing", "", "%00", "x".repeat(5_000)] {
       expect code(firm.preview(firm.ann, heir)) == "422 invalid_heir"
+      expect code(firm.hand_over(firm.ann, heir)) == "422 invalid_heir"
     }
 
     // A query that can't be read names no heir, and gets 400 as it does on any route.
     for unreadable in ["%FF", "{firm.bo}&hand_to={firm.di}"] {
       expect code(firm.preview(firm.ann, unreadable)) == "400 bad_request"
+      expect code(firm.hand_over(firm.ann, unreadable)) == "400 bad_request"
     }
 
     expect firm.preview("nothing", "nothing").status() == 404
+    expect firm.hand_over("nothing", "nothing").status() == 404
     expect firm.snapshot() == before
+  })
+}
+
+// ## Handing over
+
+fn confirming(preview: Reply) -> Text { "&fingerprint={preview.text_at("fingerprint")}" }
+
+fn counts(entry: Reply) -> List<Int> {
+  ["deleted_count", "cleared_count", "moved_count"].map(name => entry.int_at(name))
+}
+
+test "a handover moves each link to the heir, and its restore takes them back, even after a crash" {
+  with_builders(firm => {
+    before = firm.snapshot()
+    handed = firm.hand_over(firm.ann, firm.bo, confirming(firm.preview(firm.ann, firm.bo)))
+    expect handed.text_at("handed_to") == firm.bo and counts(handed) == [1, 0, 4]
+    expect firm.anns_places() == [[firm.bo], [firm.bo], [firm.bo], [firm.bo, firm.cy]]
+    expect firm.targets(firm.bo, "boss").is_empty()
+
+    kill()
+    start([])
+    entry = handed.text_at("id")
+    expect firm.editor.get("/trash").json_at("entries.0") == handed.body
+    shown = firm.editor.get("/trash/{entry}")
+    expect shown.int_at("moved.size") == 4 and shown.json_at("moved.3.had_heir") == "false"
+    expect shown.json_at("moved.2")
+      == json.object()
+        .put("source", firm.roof)
+        .put("link", "team")
+        .put("target", firm.ann)
+        .put("had_heir", true)
+        .finish()
+    expect firm.restore(entry).body == handed.body and firm.snapshot() == before
+  })
+}
+
+test "a fingerprint covers the heir, and whether each source had it" {
+  with_builders(firm => {
+    for_bo = confirming(firm.preview(firm.ann, firm.bo))
+    plain = confirming(firm.editor.get("/records/{firm.ann}/deletion"))
+    expect code(firm.hand_over(firm.ann, firm.cy, for_bo)) == "409 stale_preview"
+    expect code(firm.editor.delete("/records/{firm.ann}?{for_bo[1..]}")) == "409 stale_preview"
+    expect code(firm.hand_over(firm.ann, firm.bo, plain)) == "409 stale_preview"
+
+    expect set_values(firm.editor, firm.wall, `{"title":"Fence"}`).status() == 200
+    expect confirming(firm.preview(firm.ann, firm.bo)) == for_bo
+    firm.set(firm.wall, "team", [firm.ann, firm.bo, firm.cy])
+    expect code(firm.hand_over(firm.ann, firm.bo, for_bo)) == "409 stale_preview"
+  })
+}
+
+test "a handover that moves nothing still has a fingerprint of its own" {
+  with_builders(firm => {
+    plain = confirming(firm.editor.get("/records/{firm.roof}/deletion"))
+    expect code(firm.hand_over(firm.roof, firm.wall, plain)) == "409 stale_preview"
+  })
+}
+
+test "a handover whose end result wouldn't fit is refused, ahead of a stale fingerprint" {
+  with_builders(firm => {
+    limit_leads(firm, 1)
+    firm.set(firm.roof, "sponsor", [firm.ann, firm.bo])
+    firm.set(firm.wall, "sponsor", [firm.cy, firm.di])
+    expect put_link(firm.admin, "sponsor", "project", "staff", "cascade", `"min_targets":2`)
+        .status()
+      == 200
+    before = firm.snapshot()
+    rest = each("", "&fingerprint=wrong")
+
+    crowded = firm.hand_over(firm.ann, firm.di, rest)
+    expect code(crowded) == "409 cannot_hand_over"
+    expect problems_of(crowded) == problems_of(firm.preview(firm.ann, firm.di))
+    short = firm.hand_over(firm.ann, firm.bo, rest)
+    expect code(short) == "409 cannot_hand_over"
+    expect problems_of(short)
+      == [Problem { problem: :too_few_targets, record: firm.roof, link: "sponsor" }]
+    expect firm.snapshot() == before
+
+    expect firm.hand_over(firm.ann, firm.cy).status() == 200
+    expect firm.targets(firm.roof, "sponsor") == [firm.bo, firm.cy]
+  })
+}
+
+test "the chosen record's own link to the heir makes room for one that moves" {
+  with_builders(firm => {
+    firm.set(firm.cy, "boss", [firm.ann])
+    expect put_link(firm.admin, "boss", "staff", "staff", "clear", `"max_sources":1`).status()
+      == 200
+    before = firm.snapshot()
+    entry = firm.hand_over(firm.ann, firm.di).text_at("id")
+    expect firm.targets(firm.cy, "boss") == [firm.di]
+    expect firm.restore(entry).status() == 200 and firm.snapshot() == before
+  })
+}
+
+test "a link from the heir is cleared or blocks, and one from the record itself goes with it" {
+  with_builders(firm => {
+    for id in [firm.bo, firm.cy] { firm.set(id, "boss", [firm.ann]) }
+    firm.set(firm.ann, "boss", [firm.ann, firm.di])
+    before = firm.snapshot()
+    handed = firm.hand_over(firm.ann, firm.bo)
+    expect counts(handed) == [1, 1, 5]
+    expect firm.targets(firm.bo, "boss").is_empty() and firm.targets(firm.cy, "boss") == [firm.bo]
+    expect firm.restore(handed.text_at("id")).status() == 200 and firm.snapshot() == before
+
+    expect put_link(firm.admin, "boss", "staff", "staff", each("block", "cascade")).status() == 200
+    expect code(firm.hand_over(firm.ann, firm.bo)) == "409 blocked"
+    preview = firm.preview(firm.ann, firm.bo)
+    expect listed(preview, "blockers") == ["Bo boss"] and preview.json_at("can_delete") == "false"
+    expect firm.snapshot() == before
+
+    // A blocker comes ahead of what wouldn't fit.
+    firm.set(firm.wall, "lead", [firm.bo])
+    limit_leads(firm, 1)
+    expect code(firm.hand_over(firm.ann, firm.bo, "&fingerprint=wrong")) == "409 blocked"
+  })
+}
+
+// ## Restoring and purging
+
+test "a restore is judged by its end result, and the heir keeps the links that were made since" {
+  with_builders(firm => {
+    roof = firm.editor.get("/records/{firm.roof}").body
+    entry = firm.hand_over(firm.ann, firm.bo).text_at("id")
+    firm.set(firm.roof, "lead", [firm.cy])
+    firm.set(firm.wall, "team", [firm.cy, firm.di])
+    shed = firm.add_project("Shed", lead: firm.bo)
+    before = firm.snapshot()
+    refused = firm.restore(entry)
+    expect code(refused) == "409 cannot_restore" and firm.snapshot() == before
+    expect problems_of(refused)
+      == [Problem { problem: :too_many_targets, record: firm.roof, link: "lead" }]
+
+    firm.set(firm.roof, "lead", [firm.bo])
+    expect firm.restore(entry).status() == 200
+    expect firm.editor.get("/records/{firm.roof}").body == roof
+    expect firm.targets(firm.wall, "team") == [firm.ann, firm.cy, firm.di]
+    expect firm.targets(shed, "lead") == [firm.bo]
+  })
+}
+
+test "a chain of handovers is restored newest first, and purged oldest first" {
+  with_builders(firm => {
+    before = firm.snapshot()
+    for is_purged in [false, true] {
+      first = firm.hand_over(firm.ann, firm.bo).text_at("id")
+      second = firm.hand_over(firm.bo, firm.cy).text_at("id")
+      expect firm.anns_places().all(targets => targets == [firm.cy])
+      refused = firm.restore(first)
+      expect code(refused) == "409 cannot_restore"
+      expect problems_of(refused) == [
+        Problem { problem: :missing_record, record: firm.ann, other: firm.bo, trash_entry: second },
+      ]
+      expect code(firm.purge(second)) == "409 cannot_purge"
+
+      if is_purged {
+        expect firm.purge(first).status() == 204 and firm.purge(second).status() == 204
+        expect firm.anns_places().all(targets => targets == [firm.cy])
+      } else {
+        expect firm.restore(second).status() == 200 and firm.restore(first).status() == 200
+        expect firm.snapshot() == before
+      }
+    }
+  })
+}
+
+test "a restore waits for a moved link's source, and for an heir that got no link" {
+  with_builders(firm => {
+    before = firm.snapshot()
+    (id, heir) = each((firm.ann, firm.bo), (firm.roof, firm.wall))
+    entry = firm.hand_over(id, heir).text_at("id")
+    later = firm.editor.delete("/records/{firm.wall}").text_at("id")
+    refused = firm.restore(entry)
+    expect scenes.refusal(refused) == "409 missing_record"
+    expect refused.text_at("problems.0.trash_entry") == later
+    expect code(firm.purge(later)) == "409 cannot_purge"
+
+    expect firm.restore(later).status() == 200 and firm.restore(entry).status() == 200
+    expect firm.snapshot() == before
+  })
+}
+
+test "two handovers to one heir are undone oldest first, with 2,000 more projects" {
+  set_time_limit(5m)
+  with_builders(firm => {
+    more = List.filled_by(2_000, n => firm.add_project("P{n}", lead: firm.ann))
+    before = firm.snapshot()
+    first = firm.hand_over(firm.ann, firm.di)
+    second = firm.hand_over(firm.cy, firm.di)
+    expect first.int_at("moved_count") == 2_004 and second.int_at("moved_count") == 1
+    expect firm.targets(firm.wall, "team") == [firm.di]
+
+    expect firm.restore(first.text_at("id")).status() == 200
+    expect firm.targets(firm.wall, "team") == [firm.ann]
+    expect firm.restore(second.text_at("id")).status() == 200 and firm.snapshot() == before
+    expect more.all(id => firm.targets(id, "lead") == [firm.ann])
   })
 }

@@ -16,7 +16,10 @@ pub fn keeps_deleted_records(before: State, after: State) -> Bool {
 pub fn keeps_deleted_links(before: State, after: State) -> Bool {
   var kept = Set<Link>()
   _ = after.trash.all_changes(before.trash, (_, _, now) => {
-    if now is some(entry) { kept.extend(entry.group.own_links + entry.group.cleared) }
+    if now is some(entry) {
+      kept.extend(entry.group.own_links + entry.group.cleared + entry.group.moved.keys())
+    }
+
     true
   })
 
@@ -39,6 +42,7 @@ fn is_live(state: State, entry: Entry) -> Bool {
   entry.records.all((id, record) => state.records.get(id) == record)
     and entry.group.own_links.all(link => state.links.has(link))
     and entry.group.cleared.all(link => state.links.has(link))
+    and entry.group.moved.all((link, _) => state.links.has(link))
 }
 
 // ## The same rule, for proofs

@@ -36,6 +36,7 @@ pub table Refusal    | status: u16 | message: Str {
   invalid_record     | 422         | "The record doesn't fit the definitions."
   records_do_not_fit | 409         | "Some records don't fit the new definition."
   blocked            | 409         | "Some links block this deletion."
+  cannot_hand_over   | 409         | "The links wouldn't fit the definitions after this handover."
   cannot_restore     | 409         | "The group can't be put back as it was."
   cannot_purge       | 409         | "Another entry in the trash can't be restored without this one."
 }

@@ -2,6 +2,7 @@
 import error
 import ./deletion { Group }
 import ./fit
+import ./handover
 import ./limits
 import ./losses
 import ./problems { Problem, max_listed, refuse_if_any }
@@ -27,9 +28,16 @@ spec fn keeps_other_entries(before: State, after: State, entry_id: Str) -> Bool 
 }
 
 // Carries out the plan for `root`. Given a preview's fingerprint, it does so only if the deletion
-// would still do the same.
-pub fn delete(edit state: State, root: Str, fingerprint: Text?, entry_id: Str, deleted: Stamp) {
-  spec planned = deletion.plan(old state, root)
+// would still do the same. Given an heir, it's a handover.
+pub fn delete(
+  edit state: State,
+  root: Str,
+  fingerprint: Text?,
+  entry_id: Str,
+  deleted: Stamp,
+  heir: Text? = none,
+) {
+  spec planned = deletion.plan(old state, root, heir)
   spec doomed = planned.group.reasons
   claim if fails { identical(state, old state) }
   claim if (old state).is_intact() { state.is_intact() }
@@ -76,17 +84,16 @@ pub fn delete(edit state: State, root: Str, fingerprint: Text?, entry_id: Str, d
       }
   }
 
-  if not state.records.has(root) { fail error.not_found() }
-  plan = deletion.plan(state, root)
-  limits.check_size(state, plan)
-  deletion.Plan { group, blockers } = plan
+  deletion.Plan { group, blockers } = deletion.checked_plan(state, root, heir)
   refuse_if_any(blockers.map(link => fit.about(link, :blocks)), :blocked)
+  refuse_if_any(handover.conflicts(state, group), :cannot_hand_over)
   if fingerprint is some(expected) and expected != group.fingerprint() {
     fail error.conflict("The deletion no longer matches its preview.", code: "stale_preview")
   }
 
   records = take_records(edit state, group.reasons.keys())
   state.remove_links(group.links())
+  state.add_links(group.added_links())
   state.trash.insert(entry_id, Entry { group, records, deleted })
   proof if is_valid(old state) { stays_valid(old state, state) }
 
@@ -156,6 +163,7 @@ pub fn restore(edit state: State, entry_id: Str) {
   var draft = copy state
   draft.trash.remove(entry_id)
   put_records(edit draft, entry.records)
+  draft.remove_links(entry.group.added_links())
   draft.add_links(entry.group.links())
   prove every after: State {
     if is_valid_restore(entry, state, after) { is_valid(draft) }
@@ -163,6 +171,8 @@ pub fn restore(edit state: State, entry_id: Str) {
     stays_valid(after, draft)
   }
 
+  // The heir's own restore may settle other problems, so until then they'd only mislead.
+  refuse_if_any(handover.missing_heir(draft, entry.group), :cannot_restore)
   refuse_if_any(conflicts(draft, entry), :cannot_restore)
   state = draft
   proof if is_valid(old state) { stays_valid(old state, state) }
@@ -198,7 +208,7 @@ fn conflicts(draft: State, entry: Entry) -> List<Problem> {
   links = entry.group.links()
   fit.link_problems(draft, links)
     + record_conflicts(draft, entry.records)
-    // A record whose link was cleared may have been given other targets since.
+    // A record whose link was cleared or moved may have been given other targets since.
     + fit.count_problems(draft, links.filter(link => not entry.records.has(link.source)))
 }
 
@@ -256,6 +266,7 @@ pub fn Entry.needed_records(self) -> Set<Text> {
     if not @records.has(link.target) { needed.add(link.target) }
   }
 
+  if @group.heir is some(heir) { needed.add(heir) }
   needed
 }
 

@@ -91,7 +91,7 @@ fn describe(state: State, group: Group, id: Str, reason: Link?) -> Affected {
 }
 
 // An empty fingerprint is a wrong one, so that a client's slip can't turn the check off.
-data Confirmation { fingerprint: Text? }
+data Confirmation { fingerprint: Text?, hand_to: Text? }
 Confirmation is http.Query { null_is_none = false }
 
 fn delete(
@@ -103,7 +103,7 @@ fn delete(
   database.write(request, caller, (state, tx) => {
     entry_id = tx.new_id()
     stamp = Stamp { by: tx.user_id, at: tx.now, by_name: tx.members.get(tx.user_id)?.name }
-    trash.delete(edit state, id, confirmation.fingerprint, entry_id, stamp)
+    trash.delete(edit state, id, confirmation.fingerprint, entry_id, stamp, confirmation.hand_to)
     http.json_of(200, trash_routes.find_summary(state, tx.members, entry_id))
   })
 }

@@ -6,12 +6,12 @@ import server/http { Arrived, OrderSteps, Response }
 import /src/limits
 
 table takes_query_name(route: Str, name: Str) -> Bool {
-  "GET /types/:name/records"  | "from" or "limit" => true
-  "GET /records/:id/incoming" | "from" or "limit" => true
-  "GET /trash"                | "from" or "limit" => true
-  "GET /records/:id/deletion" | "hand_to"         => true
-  "DELETE /records/:id"       | "fingerprint"     => true
-  _                           | _                 => false
+  "GET /types/:name/records"  | "from" or "limit"          => true
+  "GET /records/:id/incoming" | "from" or "limit"          => true
+  "GET /trash"                | "from" or "limit"          => true
+  "GET /records/:id/deletion" | "hand_to"                  => true
+  "DELETE /records/:id"       | "fingerprint" or "hand_to" => true
+  _                           | _                          => false
 }
 
 table takes_body(route: Str) -> Bool {

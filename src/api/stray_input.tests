@@ -100,7 +100,7 @@ fn Route.takes_name(self, name: Str) -> Bool {
     "GET /trash" | "GET /types/:name/records" | "GET /records/:id/incoming" =>
       name is "from" | "limit"
     "GET /records/:id/deletion" => name == "hand_to"
-    "DELETE /records/:id" => name == "fingerprint"
+    "DELETE /records/:id" => name is "fingerprint" | "hand_to"
     else => false
   }
 }

@@ -26,6 +26,8 @@ pub data Summary {
   deleted_at: Moment,
   deleted_count: Int,
   cleared_count: Int,
+  moved_count: Int,
+  handed_to: Text?,
 }
 
 pub Summary is Json { writes_null = true }
@@ -40,6 +42,8 @@ fn summary(state: State, accounts: Members, id: Str, entry: Entry) -> Summary {
     deleted_at: entry.deleted.at,
     deleted_count: entry.records.size,
     cleared_count: entry.group.cleared.size,
+    moved_count: entry.group.moved.size,
+    handed_to: entry.group.heir,
   }
 }
 
@@ -63,10 +67,13 @@ fn list(_: SignedIn<Text>, request: Request, wanted: Wanted) -> TrashPage {
   })
 }
 
+data MovedLink is Json { link: format.Flat<Link>, had_heir: Bool }
+
 data EntryView is Json {
   summary: format.Flat<Summary>,
   deleted: List<Affected>,
   cleared: List<Link>,
+  moved: List<MovedLink>,
 }
 
 fn show(_: SignedIn<Text>, request: Request, id: Str) -> EntryView {
@@ -81,6 +88,10 @@ fn show(_: SignedIn<Text>, request: Request, id: Str) -> EntryView {
       summary: format.Flat(summary(state, accounts, id, entry)),
       deleted,
       cleared: entry.group.cleared,
+      moved: entry.group.moved.map((link, move) => MovedLink {
+        link: format.Flat(link),
+        had_heir: move.had_heir,
+      }),
     }
   })
 }

@@ -1,5 +1,5 @@
-// Compares the server with a slow model that's written from SPEC.md and NOTES.md, and calls none of
-// the server's code.
+// Compares the server with a slow model that's written from SPEC.md, NOTES.md and the tickets, and
+// calls none of the server's code.
 import json { Json }
 import random
 import server/scenarios { Reply, TestClient, kill, start }
@@ -36,7 +36,15 @@ fn Relation.first_rule(self) -> LinkRule {
 }
 
 data Edge { source: Node, relation: Relation, target: Node }
-data Bundle { id: Text, nodes: List<Node>, edges: List<Edge> }
+
+data Bundle {
+  id: Text,
+  nodes: List<Node>,
+  edges: List<Edge>,
+  heir: Node?,
+  moved: List<Edge>,
+  added: List<Edge>,
+}
 
 // A definition that's none has been removed.
 data Model {
@@ -114,27 +122,101 @@ fn Model.edges_into(self, nodes: [Node], on_delete: Str) -> List<Edge> {
   )
 }
 
+fn Model.is_bad_heir(self, root: Node, heir: Node?) -> Bool {
+  heir is some(node) and (node == root or not @live.has(node))
+}
+
+// What a deletion would do. `added` has the links to the heir that aren't there yet.
+data Outcome {
+  nodes: List<Node>,
+  cleared: List<Edge>,
+  blockers: List<Edge>,
+  heir: Node? = none,
+  moved: List<Edge> = [],
+  added: List<Edge> = [],
+}
+
+fn Model.outcome(self, root: Node, hand_to: Node?) -> Outcome {
+  heir = hand_to else {
+    nodes = @doomed(root)
+    return Outcome {
+      nodes,
+      cleared: @edges_into(nodes, "clear"),
+      blockers: @edges_into(nodes, "block"),
+    }
+  }
+
+  var outcome = Outcome { nodes: [root], cleared: [], blockers: [], heir }
+  for edge in @edges.filter(edge => edge.target == root and edge.source != root) {
+    if edge.source != heir {
+      outcome.moved.push(edge)
+      inherited = Edge { ..edge, target: heir }
+      if not @edges.has(inherited) { outcome.added.push(inherited) }
+    } else if @on_delete(edge) == "clear" {
+      outcome.cleared.push(edge)
+    } else {
+      outcome.blockers.push(edge)
+    }
+  }
+
+  outcome
+}
+
+fn Outcome.takes(self, edge: Edge) -> Bool { @nodes.has(edge.source) or @nodes.has(edge.target) }
+
+fn Model.after(self, outcome: Outcome) -> Model {
+  Model {
+    ..self,
+    live: @live.filter(node => not outcome.nodes.has(node)),
+    edges: @edges.filter(edge => not outcome.takes(edge)) + outcome.added,
+  }
+}
+
+// A blocker isn't a problem as well, so it's counted as if it stayed.
+fn Model.moves_fit(self, outcome: Outcome) -> Bool {
+  after = @after(outcome)
+  blocked = Model { ..after, edges: after.edges + outcome.blockers }
+  Relation.all.all(relation => blocked.edges_fit(relation))
+}
+
 // The server, the id that it gave each node, and the last preview of each that a client has kept.
 data Served { client: TestClient, ids: List<Text>, kept: Map<Node, Kept> = Map() }
 
 // This has ids and not nodes, since a purged node comes back as another record.
-data Damage { deleted: List<Text>, cleared: List<Step> }
+data Damage {
+  deleted: List<Text>,
+  cleared: List<Step>,
+  heir: Text?,
+  moved: List<Step>,
+  added: List<Step>,
+}
+
 data Kept { fingerprint: Text, damage: Damage }
 
 data Step is Json { source: Text, link: Text, target: Text }
-data Shown is Json { id: Text, chain: List<Step>, chain_is_cut: Bool }
+data Shown is Json { id: Text, chain: List<Step>, chain_is_cut: Bool, had_heir: Bool? }
 
 data Preview is Json {
   can_delete: Bool,
   fingerprint: Text,
   deleted: List<Shown>,
   cleared: List<Shown>,
+  moved: List<Shown>,
   blockers: List<Shown>,
+  problems: List<json.Tree>,
 }
 
 data Listed is Json { id: Text, values: Map<Text, json.Tree>, links: Map<Text, List<Text>> }
 data Listing is Json { records: List<Listed> }
-data Summary is Json { id: Text, deleted_count: Int, cleared_count: Int }
+
+data Summary is Json {
+  id: Text,
+  deleted_count: Int,
+  cleared_count: Int,
+  moved_count: Int,
+  handed_to: Text?,
+}
+
 data Trash is Json { entries: List<Summary> }
 
 fn Served.node(self, id: Str) -> Node { @ids.find(id) else panic("the server made up an id") }
@@ -142,6 +224,10 @@ fn Served.node(self, id: Str) -> Node { @ids.find(id) else panic("the server mad
 fn Served.edge(self, step: Step) -> Edge {
   relation = Relation.from_name(step.link) else panic("the server made up a link")
   Edge { source: @node(step.source), relation, target: @node(step.target) }
+}
+
+fn Served.step(self, edge: Edge) -> Step {
+  Step { source: @ids[edge.source], link: edge.relation.name, target: @ids[edge.target] }
 }
 
 fn same_items<T: Equal>(a: [T], b: [T]) -> Bool {
@@ -169,7 +255,11 @@ fn expect_same_trash(served: Served, model: Model) {
   expect entries.reversed() == model.trash.map(bundle => Summary {
     id: bundle.id,
     deleted_count: bundle.nodes.size,
-    cleared_count: bundle.edges.count(edge => not bundle.nodes.has(edge.source)),
+    cleared_count: bundle.edges.count(
+      edge => not bundle.nodes.has(edge.source) and not bundle.moved.has(edge)
+    ),
+    moved_count: bundle.moved.size,
+    handed_to: bundle.heir.map(node => served.ids[node]),
   })
 }
 
@@ -190,7 +280,8 @@ fn whole_chain(preview: Preview, shown: Shown) -> List<Step> {
 }
 
 // A chain has to follow real links from the record to the root, and cascade after its first step.
-fn expect_chains(served: Served, model: Model, preview: Preview, root: Node) {
+// Only an heir's link may block though it cascades.
+fn expect_chains(served: Served, model: Model, preview: Preview, root: Node, heir: Node?) {
   for (list, first_on_delete) in [
     (preview.deleted, "cascade"),
     (preview.cleared, "clear"),
@@ -201,7 +292,9 @@ fn expect_chains(served: Served, model: Model, preview: Preview, root: Node) {
       for position, step in whole_chain(preview, shown) {
         edge = served.edge(step)
         expect edge.source == at and model.edges.has(edge)
-        expect model.on_delete(edge) == if position == 0 { first_on_delete } else { "cascade" }
+        is_heirs_cascade = edge.source == heir and model.on_delete(edge) == "cascade"
+        effect: Text? = if is_heirs_cascade { "block" } else { model.on_delete(edge) }
+        expect effect == if position == 0 { first_on_delete } else { "cascade" }
         at = edge.target
       }
 
@@ -210,60 +303,91 @@ fn expect_chains(served: Served, model: Model, preview: Preview, root: Node) {
   }
 }
 
-fn damage(served: Served, model: Model, root: Node) -> Damage {
-  nodes = model.doomed(root)
+fn damage(served: Served, outcome: Outcome) -> Damage {
   Damage {
-    deleted: nodes.map(node => served.ids[node]),
-    cleared: model.edges_into(nodes, "clear").map(edge => Step {
-      source: served.ids[edge.source],
-      link: edge.relation.name,
-      target: served.ids[edge.target],
-    }),
+    deleted: outcome.nodes.map(node => served.ids[node]),
+    cleared: outcome.cleared.map(edge => served.step(edge)),
+    heir: outcome.heir.map(node => served.ids[node]),
+    moved: outcome.moved.map(edge => served.step(edge)),
+    added: outcome.added.map(edge => served.step(edge)),
   }
 }
 
-fn preview(edit served: Served, model: Model, root: Node) {
-  reply = served.client.get("/records/{served.ids[root]}/deletion")
-  expect reply.status() == if model.live.has(root) { 200 } else { 404 }
-  if not model.live.has(root) { return }
+fn Served.query(self, heir: Node?, fingerprint: Text? = none) -> Text {
+  var parts = List<Text>()
+  if heir is some(node) { parts.push("hand_to={@ids[node]}") }
+  if fingerprint is some(text) { parts.push("fingerprint={text}") }
+  if parts.is_empty() { "" } else { "?{parts.join("&")}" }
+}
 
-  nodes = model.doomed(root)
+fn preview(edit served: Served, model: Model, root: Node, heir: Node?) {
+  reply = served.client.get("/records/{served.ids[root]}/deletion{served.query(heir)}")
+  expect reply.status()
+    == if not model.live.has(root) {
+      404
+    } else if model.is_bad_heir(root, heir) {
+      422
+    } else {
+      200
+    }
+
+  if reply.status() != 200 { return }
+
+  outcome = model.outcome(root, heir)
   shown = json.decode<Preview>(reply.body)
-  blockers = model.edges_into(nodes, "block")
-  expect same_items(shown.deleted.map(entry => served.node(entry.id)), nodes)
-  expect same_items(
-    shown.cleared.map(entry => served.edge(entry.chain[0])),
-    model.edges_into(nodes, "clear"),
-  )
-  expect same_items(shown.blockers.map(entry => served.edge(entry.chain[0])), blockers)
-  expect shown.can_delete == blockers.is_empty()
-  expect_chains(served, model, shown, root)
-  served.kept[root] = Kept { fingerprint: shown.fingerprint, damage: damage(served, model, root) }
+  expect same_items(shown.deleted.map(entry => served.node(entry.id)), outcome.nodes)
+  expect same_items(shown.cleared.map(entry => served.edge(entry.chain[0])), outcome.cleared)
+  expect same_items(shown.blockers.map(entry => served.edge(entry.chain[0])), outcome.blockers)
+  expect same_items(shown.moved.map(entry => served.edge(entry.chain[0])), outcome.moved)
+  for entry in shown.moved {
+    edge = served.edge(entry.chain[0])
+    expect served.node(entry.id) == edge.source and entry.chain.size == 1
+    expect entry.had_heir == model.targets(edge.source, edge.relation).any(node => node == heir)
+  }
+
+  fits = model.after(outcome).is_valid()
+  expect shown.problems.is_empty() == (heir is none or model.moves_fit(outcome))
+  expect shown.can_delete == (outcome.blockers.is_empty() and (heir is none or fits))
+  expect_chains(served, model, shown, root, heir)
+  served.kept[root] = Kept { fingerprint: shown.fingerprint, damage: damage(served, outcome) }
 }
 
 fn Damage.is_same_as(self, other: Damage) -> Bool {
-  same_items(@deleted, other.deleted) and same_items(@cleared, other.cleared)
+  same_items(@deleted, other.deleted)
+    and same_items(@cleared, other.cleared)
+    and @heir == other.heir
+    and same_items(@moved, other.moved)
+    and same_items(@added, other.added)
 }
 
 // Sends the fingerprint of the last preview, however old, or none if there hasn't been one.
-fn delete(edit served: Served, edit model: Model, root: Node) {
+fn delete(edit served: Served, edit model: Model, root: Node, heir: Node?) {
   kept = served.kept.swap_remove(root)
-  query = if kept is some(old_preview) { "?fingerprint={old_preview.fingerprint}" } else { "" }
-  reply = served.client.delete("/records/{served.ids[root]}{query}")
-  nodes = model.doomed(root)
+  reply = served.client.delete("/records/{served.ids[root]}{served.query(heir, kept?.fingerprint)}")
+  outcome = model.outcome(root, heir)
   if not model.live.has(root) {
     expect reply.status() == 404
-  } else if not model.edges_into(nodes, "block").is_empty() {
+  } else if model.is_bad_heir(root, heir) {
+    expect reply.status() == 422 and reply.text_at("error") == "invalid_heir"
+  } else if not outcome.blockers.is_empty() {
     expect reply.status() == 409 and reply.text_at("error") == "blocked"
+  } else if heir is not none and not model.after(outcome).is_valid() {
+    expect reply.status() == 409 and reply.text_at("error") == "cannot_hand_over"
   } else if kept is some(old_preview)
-      and not old_preview.damage.is_same_as(damage(served, model, root)) {
+      and not old_preview.damage.is_same_as(damage(served, outcome)) {
     expect reply.status() == 409 and reply.text_at("error") == "stale_preview"
   } else {
     expect reply.status() == 200
-    edges = model.edges.filter(edge => nodes.has(edge.source) or nodes.has(edge.target))
-    model.live.retain(node => not nodes.has(node))
-    model.edges.retain(edge => not edges.has(edge))
-    model.trash.push(Bundle { id: reply.text_at("id"), nodes, edges })
+    edges = model.edges.filter(edge => outcome.takes(edge))
+    model = model.after(outcome)
+    model.trash.push(Bundle {
+      id: reply.text_at("id"),
+      nodes: outcome.nodes,
+      edges,
+      heir,
+      moved: outcome.moved,
+      added: outcome.added,
+    })
   }
 }
 
@@ -351,15 +475,25 @@ fn restore(served: Served, edit model: Model, position: Size) {
   bundle = next.trash.remove(position)
   next.live += bundle.nodes
   next.edges += bundle.edges
-  expect_if_valid(served.client.post("/trash/{bundle.id}/restore", ""), 409, edit model, next)
+  next.edges.retain(edge => not bundle.added.has(edge))
+  reply = served.client.post("/trash/{bundle.id}/restore", "")
+  if bundle.heir is some(heir) and not model.live.has(heir) {
+    holder = model.trash.first_where(other => other.nodes.has(heir))
+    expect reply.status() == 409 and reply.text_at("problems.0.other") == served.ids[heir]
+    expect reply.text_at("problems.0.trash_entry") == holder?.id
+  } else {
+    expect_if_valid(reply, 409, edit model, next)
+  }
 }
 
-// An entry stays while a link in another one leads to or from one of its records.
+// An entry stays while a link in another one leads to or from one of its records, or it holds
+// another's heir.
 fn purge(served: Served, edit model: Model, position: Size) {
   var next = copy model
   bundle = next.trash.remove(position)
   is_needed = next.trash.any(
     other => other.edges.any(edge => bundle.nodes.has(edge.source) or bundle.nodes.has(edge.target))
+      or bundle.nodes.any(node => node == other.heir)
   )
   status = served.client.delete("/trash/{bundle.id}").status()
   expect status == if is_needed { 409 } else { 204 }
@@ -425,8 +559,8 @@ type Action =
   | toggle(Edge)
   | edit_links(Node, List<TargetList>)
   | set_code(Node, Code?)
-  | preview(Node)
-  | delete(Node)
+  | preview(Node, Node?)
+  | delete(Node, Node?)
   | restore(Size)
   | purge(Size)
   | create(Node, Code?, Node)
@@ -439,8 +573,8 @@ fn act(edit served: Served, edit model: Model, action: Action) {
     :toggle(edge) => if model.live.has(edge.source) { toggle(served, edit model, edge) }
     :edit_links(source, lists) => edit_links(served, edit model, source, lists)
     :set_code(node, code) => if model.live.has(node) { set_code(served, edit model, node, code) }
-    :preview(node) => preview(edit served, model, node)
-    :delete(node) => delete(edit served, edit model, node)
+    :preview(node, heir) => preview(edit served, model, node, heir)
+    :delete(node, heir) => delete(edit served, edit model, node, heir)
     :restore(choice) => if not model.trash.is_empty() {
       restore(served, edit model, choice % model.trash.size)
     }
@@ -459,7 +593,7 @@ fn act(edit served: Served, edit model: Model, action: Action) {
   }
 
   expect_same_records(served, model)
-  if action is :delete(_) | :restore(_) | :purge(_) | :crash { expect_same_trash(served, model) }
+  if action is :delete(_, _) | :restore(_) | :purge(_) | :crash { expect_same_trash(served, model) }
 }
 
 // ## Choosing what to do
@@ -524,11 +658,12 @@ fn choose_actions(edit rng: random.Rng, model: Model) -> List<Action> {
   }
 
   code: Code? = if rng.below(3) == 0 { none } else { rng.below(node_count + 1) }
-  match rng.below(170) {
+  heir = rng.below(node_count)
+  match rng.below(210) {
     0..=39 => [:toggle(Edge { source: node, relation, target: rng.below(node_count) })]
     40..=54 if rng.choice(model.edges) is some(edge) => [:toggle(edge)]
     55..=64 => [:set_code(node, code)]
-    65..=76 => [:preview(node), :delete(node)]
+    65..=76 => [:preview(node, none), :delete(node, none)]
     77 => [:crash]
     78..=82 => [:define_field(field)]
     83 => require_code(model)
@@ -539,9 +674,16 @@ fn choose_actions(edit rng: random.Rng, model: Model) -> List<Action> {
     96 => require_link(edit rng, model, relation)
     97..=100 => [:purge(node)]
     101..=106 => List.filled_by(node_count, purged => Action.create(purged, code, node))
-    107..=113 => [:preview(node)]
-    114..=120 => [:delete(node)]
+    107..=113 => [:preview(node, none)]
+    114..=120 => [:delete(node, none)]
     121..=140 => [:edit_links(node, any_lists(edit rng, node_count))]
+    141..=152 => [:preview(node, heir), :delete(node, heir)]
+    153..=156 => [:delete(node, heir)]
+    157..=160 => [:preview(node, heir)]
+    161..=166 => {
+      edge = Edge { source: rng.below(node_count), relation, target: pick(edit rng, [node, heir]) }
+      [:preview(node, heir), :toggle(edge), :delete(node, heir)]
+    }
     else => [:restore(node)]
   }
 }
@@ -577,7 +719,7 @@ fn walk(edit rng: random.Rng, node_count: Size, opening: [Action], turns: Size) 
 test "the server agrees with a plain model" (seed: Int) with scenarios {
   set_time_limit(5m)
   var rng = random.new(seed)
-  walk(edit rng, node_count: 5, opening: [], turns: 425)
+  walk(edit rng, node_count: 5, opening: [], turns: 525)
 }
 
 // This walk starts from one long line of cascades, with a link of any kind at its far end, and
@@ -602,8 +744,8 @@ test "the server agrees with a plain model where chains are cut" (seed: Int) wit
       target: rng.below(max_nodes),
     }
 
-    opening += [:preview(0), :toggle(edge)]
+    opening += [:preview(0, none), :toggle(edge)]
   }
 
-  walk(edit rng, max_nodes, opening + [:delete(0)], turns: 34)
+  walk(edit rng, max_nodes, opening + [:delete(0, none)], turns: 42)
 }

@@ -1,7 +1,8 @@
 import json
+import tasks
 import server/scenarios { Reply, kill, start }
 import ./builders { Builders, with_builders }
-import ./scenes { put_link, set_values }
+import ./scenes { links_body, put_link, refusal, set_values }
 
 with scenarios
 
@@ -273,7 +274,7 @@ test "a restore waits for a moved link's source, and for an heir that got no lin
     entry = firm.hand_over(id, heir).text_at("id")
     later = firm.editor.delete("/records/{firm.wall}").text_at("id")
     refused = firm.restore(entry)
-    expect scenes.refusal(refused) == "409 missing_record"
+    expect refusal(refused) == "409 missing_record"
     expect refused.text_at("problems.0.trash_entry") == later
     expect code(firm.purge(later)) == "409 cannot_purge"
 
@@ -296,5 +297,70 @@ test "two handovers to one heir are undone oldest first, with 2,000 more project
     expect firm.targets(firm.wall, "team") == [firm.ann]
     expect firm.restore(second.text_at("id")).status() == 200 and firm.snapshot() == before
     expect more.all(id => firm.targets(id, "lead") == [firm.ann])
+  })
+}
+
+// ## Races and failures
+
+test "of two records that are handed to each other at once, one stays and has every link" {
+  with_builders(firm => {
+    pair = [firm.ann, firm.di]
+    statuses = simulate(
+      only: [],
+      () => tasks.map_index(2, turn => firm.hand_over(pair[turn], pair[1 - turn]).status()),
+    )
+
+    expect statuses.sorted() == [200, 422]
+    heir = if statuses[0] == 200 { firm.di } else { firm.ann }
+    expect [firm.roof, firm.wall].all(id => firm.targets(id, "lead") == [heir])
+  })
+}
+
+test "a link that's made during a handover is either refused, or moved with the rest" {
+  with_builders(firm => {
+    replies = simulate(only: [], () => tasks.map_index(2, turn => {
+      if turn == 0 {
+        firm.hand_over(firm.ann, firm.bo)
+      } else {
+        firm.admin.post("/types/project/records", links_body("lead", [firm.ann]))
+      }
+    }))
+
+    if replies[1].status() == 201 {
+      expect counts(replies[0]) == [1, 0, 5]
+      expect firm.targets(replies[1].text_at("id"), "lead") == [firm.bo]
+    } else {
+      expect counts(replies[0]) == [1, 0, 4] and refusal(replies[1]) == "422 missing_record"
+    }
+  })
+}
+
+test "whatever fails, a handover is saved whole or not at all, and a retry doesn't repeat it" {
+  with_builders(firm => {
+    before = firm.snapshot()
+    careful = Builders { ..firm, editor: firm.editor.with_header("idempotency-key", "once") }
+    reply = simulate(() => careful.hand_over(firm.ann, firm.bo))
+
+    if firm.editor.get("/trash").int_at("entries.size") == 1 {
+      expect firm.anns_places() == [[firm.bo], [firm.bo], [firm.bo], [firm.bo, firm.cy]]
+    } else {
+      expect firm.snapshot() == before and reply.end is not :status(200)
+    }
+
+    entry = careful.hand_over(firm.ann, firm.bo).text_at("id")
+    expect firm.restore(entry).status() == 200 and firm.snapshot() == before
+  })
+}
+
+test "whatever fails, a handover's restore is saved whole or not at all" {
+  with_builders(firm => {
+    before = firm.snapshot()
+    entry = firm.hand_over(firm.ann, firm.bo).text_at("id")
+    handed = firm.snapshot()
+    reply = simulate(() => firm.restore(entry))
+
+    is_saved = firm.editor.get("/trash").int_at("entries.size") == 0
+    expect is_saved or reply.end is not :status(200)
+    expect firm.snapshot() == if is_saved { before } else { handed }
   })
 }

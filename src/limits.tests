@@ -38,3 +38,20 @@ test "a link into the group counts, and so does a value that isn't a text" {
   expect not is_within(state, plan, Limits { max_rows: 1 })
   expect not is_within(state, plan, Limits { max_value_bytes: 201 })
 }
+
+test "a moved link counts once, whether or not its source has the heir" {
+  var state = State {}
+  state.link_types.put("parent", LinkType { from: "tag", to: "tag", on_delete: :cascade })
+  for id in ["a", "b", "heir"] {
+    state.records.put(id, Record { type_name: "tag", values: Map() })
+  }
+
+  state.links.put(Link { source: "b", name: "parent", target: "a" }, ())
+  if each(false, true) {
+    state.links.put(Link { source: "b", name: "parent", target: "heir" }, ())
+  }
+
+  plan = deletion.plan(state, "a", "heir")
+  expect is_within(state, plan, Limits { max_rows: 2 })
+  expect not is_within(state, plan, Limits { max_rows: 1 })
+}

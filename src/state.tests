@@ -37,7 +37,10 @@ fn sample() -> State {
 
 // Returns the name of the rule that this edit breaks, if there is one.
 fn broken_rule(role: Int, make_edit: fn(edit State)) -> Text? {
-  before = sample()
+  broken_rule_from(sample(), role, make_edit)
+}
+
+fn broken_rule_from(before: State, role: Int, make_edit: fn(edit State)) -> Text? {
   var after = copy before, tx = saved_state.fake_tx("ann", Moment.epoch(), role)
   make_edit(edit after)
   saved_state.run_rules(before, after, edit tx)
@@ -117,6 +120,25 @@ test "a restore has to bring back each record as it was, and each link" {
       else => state.links.remove(likes("b", "old"))
     }
   }) == lost
+}
+
+test "a handover has to keep each link that it moved, and its restore has to bring that back" {
+  is_dropped = each(false, true)
+  expect broken_rule(0, state => {
+    state.records.put("c", tag("c"))
+    trash.delete(edit state, "b", none, "entry", stamp, heir: "c")
+    if is_dropped {
+      _ = state.trash.update("entry", entry => entry.group.moved.clear())
+    }
+  }) == if is_dropped { lost } else { none }
+
+  var handed = sample()
+  handed.records.put("c", tag("c"))
+  trash.delete(edit handed, "b", none, "entry", stamp, heir: "c")
+  expect broken_rule_from(handed, 0, state => {
+    trash.restore(edit state, "entry")
+    if is_dropped { state.links.remove(parent("a", "b")) }
+  }) == if is_dropped { lost } else { none }
 }
 
 test "only an administrator's purge drops an entry, and nothing edits one" {

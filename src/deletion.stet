@@ -176,10 +176,30 @@ pub fn on_delete(state: State, link: Link) -> OnDelete {
 }
 
 // Every link that goes with the group, and comes back with it.
-pub fn Group.links(self) -> List<Link> { @own_links + @cleared + @moved.keys() }
+pub fn Group.links(self) -> List<Link> {
+  claim every link: Link { result.has(link) == @has_link(link) }
+
+  @own_links + @cleared + @moved.keys()
+}
+
+pub spec fn Group.has_link(self, link: Link) -> Bool {
+  @own_links.has(link) or @cleared.has(link) or @moved.has(link)
+}
+
+// Whether this is a link to the heir, in place of a moved one whose source didn't have it.
+pub spec fn Group.adds(self, link: Link) -> Bool {
+  @heir == link.target and any was: Link {
+    @moved.get(was) is some(move)
+      and not move.had_heir
+      and was.source == link.source
+      and was.name == link.name
+  }
+}
 
 // The links to the heir that a handover adds, and that its restore removes.
 pub fn Group.added_links(self) -> List<Link> {
+  claim every link: Link { result.has(link) == @adds(link) }
+
   heir = @heir else return []
   @moved.filter_map((link, move) => if move.had_heir {
     none

@@ -282,15 +282,27 @@ pub fn State.uses_link_type(self, name: Str) -> Bool {
   @links.count_by(it => it.name, name) > 0 or @trash.count_by(it => it.link_name, name) > 0
 }
 
-// A record outlives one that it points at only if that link is set to clear.
-spec fn State.obeys_on_delete(self, before: State) -> Bool {
+// A record outlives one that it points at only if that link is set to clear, or was handed over.
+pub spec fn State.obeys_on_delete(self, before: State) -> Bool {
   every link: Link {
     if before.has_link(link)
         and before.has_ends(link)
         and @records.row(link.source) is not none
         and @records.row(link.target) is none {
-      before.link_types.row(link.name)?.on_delete == :clear
+      before.link_types.row(link.name)?.on_delete == :clear or @has_handed_over(before, link)
     }
+  }
+}
+
+// A new entry names an heir for the link's target, and the source now points at that heir.
+spec fn State.has_handed_over(self, before: State, link: Link) -> Bool {
+  any entry_id: Text {
+    before.trash.row(entry_id) is none
+      and @trash.row(entry_id) is some(entry)
+      and entry.group.root == link.target
+      and entry.group.heir is some(heir)
+      and heir != link.source
+      and @has_link(Link { ..link, target: heir })
   }
 }
 

@@ -6,7 +6,7 @@ import ./handover
 import ./limits
 import ./losses
 import ./problems { Problem, max_listed, refuse_if_any }
-import ./restorable { strands_nothing }
+import ./restorable { stays_restorable, strands_nothing }
 import ./state { Link, Record, State }
 import ./staying_valid { stays_valid }
 import ./validity { count_fits, has_fitting_targets, has_fitting_values, is_valid, link_fits }
@@ -47,7 +47,9 @@ pub fn delete(
   // Nothing else is a reason to refuse.
   claim succeeds
     == ((old state).records.row(root) is not none
+      and (heir is not some(id) or handover.can_inherit(old state, root, id))
       and planned.blockers.is_empty()
+      and (heir is none or handover.conflicts(old state, planned.group).is_empty())
       and limits.is_within(old state, planned, limits.Limits {})
       and (fingerprint is not some(expected) or expected == planned.group.fingerprint()))
 
@@ -61,7 +63,7 @@ pub fn delete(
     }
   }
 
-  claim if succeeds {
+  claim if succeeds and heir is none {
     every link: Link {
       state.has_link(link)
         == ((old state).has_link(link)
@@ -69,6 +71,9 @@ pub fn delete(
           and not doomed.has(link.target))
     }
   }
+
+  // Or, in a handover, the heir takes over the links from the records that stay.
+  claim if succeeds and heir is some(id) { handover.is_handed_over(old state, state, root, id) }
 
   // The trash has all that went.
   claim if succeeds {
@@ -95,11 +100,22 @@ pub fn delete(
   state.remove_links(group.links())
   state.add_links(group.added_links())
   state.trash.insert(entry_id, Entry { group, records, deleted })
-  proof if is_valid(old state) { stays_valid(old state, state) }
+  proof if heir is some(id) {
+    handover.adds_what_is_missing(old state, planned.group, id)
+    prove handover.is_unblocked(old state, planned.group, id)
+    prove handover.is_handed_over(old state, state, root, id)
+  } else if is_valid(old state) {
+    stays_valid(old state, state)
+  }
 
   // Taking these one at a time keeps the proof short.
+  prove state.obeys_on_delete(old state)
   prove losses.loses_nothing(old state, state)
-  prove if is_valid(old state) and strands_nothing(old state) { strands_nothing(state) }
+  proof if is_valid(old state)
+      and strands_nothing(old state)
+      and state.trash.row(entry_id) is some(entry) {
+    stays_restorable(old state, state, entry_id, entry)
+  }
 }
 
 fn take_records(edit state: State, ids: [Text]) -> Map<Text, Record> {
@@ -121,7 +137,8 @@ fn take_records(edit state: State, ids: [Text]) -> Map<Text, Record> {
   records
 }
 
-// All of the entry's records and links are live, and every other one is as it was.
+// All of the entry's records and links are live, the links that it added to an heir are gone, and
+// every other one is as it was.
 pub spec fn is_put_back(entry: Entry, before: State, after: State) -> Bool {
   (every id: Text {
     identical(
@@ -131,14 +148,19 @@ pub spec fn is_put_back(entry: Entry, before: State, after: State) -> Bool {
   })
     and every link: Link {
       after.has_link(link)
-        == (before.has_link(link)
-          or entry.group.own_links.has(link)
-          or entry.group.cleared.has(link))
+        == (entry.has_link(link) or (before.has_link(link) and not entry.group.adds(link)))
     }
 }
 
+spec fn has_heir(entry: Entry, state: State) -> Bool {
+  entry.group.heir is not some(id) or state.records.row(id) is not none
+}
+
 spec fn is_valid_restore(entry: Entry, before: State, after: State) -> Bool {
-  is_put_back(entry, before, after) and keeps_definitions(before, after) and is_valid(after)
+  is_put_back(entry, before, after)
+    and keeps_definitions(before, after)
+    and is_valid(after)
+    and has_heir(entry, after)
 }
 
 // Puts everything back in a draft, and keeps the draft only if it all fits today's records and
@@ -148,13 +170,15 @@ pub fn restore(edit state: State, entry_id: Str) {
   claim if (old state).is_intact() { state.is_intact() }
   claim if succeeds { state.keeps_rules(old state) }
   claim if succeeds {
-    (old state).trash.row(entry_id) is some(entry) and is_put_back(entry, old state, state)
+    (old state).trash.row(entry_id) is some(entry)
+      and is_put_back(entry, old state, state)
+      and has_heir(entry, state)
   }
 
   claim if succeeds { state.trash.row(entry_id) is none }
   claim keeps_definitions(old state, state) and keeps_other_entries(old state, state, entry_id)
 
-  // It's refused only if putting the entry back would break a definition.
+  // It's refused only if the heir isn't live, or putting the entry back would break a definition.
   claim if fails and (old state).trash.row(entry_id) is some(entry) {
     every after: State { not is_valid_restore(entry, old state, after) }
   }
@@ -227,7 +251,13 @@ fn record_conflicts(draft: State, records: Map<Text, Record>) -> List<Problem> {
 }
 
 // Nothing calls this. It states that a deletion can always be undone straight away, and exactly.
-pub fn delete_and_restore(edit state: State, root: Str, entry_id: Str, deleted: Stamp) {
+pub fn delete_and_restore(
+  edit state: State,
+  root: Str,
+  entry_id: Str,
+  deleted: Stamp,
+  heir: Text?,
+) {
   claim if is_valid(old state) { succeeds }
   claim if succeeds {
     every id: Text {
@@ -239,7 +269,11 @@ pub fn delete_and_restore(edit state: State, root: Str, entry_id: Str, deleted: 
     every link: Link { state.has_link(link) == (old state).has_link(link) }
   }
 
-  delete(edit state, root, none, entry_id, deleted) catch _ { return }
+  delete(edit state, root, none, entry_id, deleted, heir) catch _ { return }
+  proof if heir is some(id) and state.trash.row(entry_id) is some(entry) {
+    handover.adds_what_is_missing(old state, entry.group, id)
+  }
+
   prove if is_valid(old state) {
     state.trash.row(entry_id) is some(entry) and is_valid_restore(entry, state, old state)
   }
@@ -247,21 +281,27 @@ pub fn delete_and_restore(edit state: State, root: Str, entry_id: Str, deleted: 
   restore(edit state, entry_id)
 }
 
-pub spec fn Entry.has_link(self, link: Link) -> Bool {
-  @group.own_links.has(link) or @group.cleared.has(link)
-}
+pub spec fn Entry.has_link(self, link: Link) -> Bool { @group.has_link(link) }
 
 // Whether this is a record outside the group that has to be live before it can be restored.
 pub spec fn Entry.needs(self, id: Str) -> Bool {
-  not @records.has(id)
-    and any link: Link { @has_link(link) and (link.source == id or link.target == id) }
+  @group.heir == id
+    or (not @records.has(id)
+      and any link: Link { @has_link(link) and (link.source == id or link.target == id) })
 }
 
 pub fn Entry.needed_records(self) -> Set<Text> {
   claim every id: Text { result.has(id) == @needs(id) }
 
   var needed = Set<Text>()
-  for link in @group.links() {
+  links = @group.links()
+  for at, link in links {
+    invariant every id: Text {
+      needed.has(id)
+        == (not @records.has(id)
+          and any done in links[..at] { done.source == id or done.target == id })
+    }
+
     if not @records.has(link.source) { needed.add(link.source) }
     if not @records.has(link.target) { needed.add(link.target) }
   }

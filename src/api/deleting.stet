@@ -43,9 +43,12 @@ fn preview(_: SignedIn<Text>, request: Request, id: Str, proposal: Proposal) -> 
 fn preview_of(state: State, id: Str, heir: Text?) -> Preview {
   spec planned = deletion.plan(state, id, heir)
   claim succeeds
-    == (state.records.row(id) is not none and limits.is_within(state, planned, limits.Limits {}))
+    == (state.records.row(id) is not none
+      and (heir is not some(other) or handover.can_inherit(state, id, other))
+      and limits.is_within(state, planned, limits.Limits {}))
   claim if succeeds {
-    result.can_delete == planned.blockers.is_empty()
+    result.can_delete == (planned.blockers.is_empty() and result.problems.is_empty())
+      and result.problems == handover.conflicts(state, planned.group)
       and result.fingerprint == planned.group.fingerprint()
   }
 
@@ -57,6 +60,8 @@ fn preview_of(state: State, id: Str, heir: Text?) -> Preview {
   claim if succeeds {
     shows_links(state, planned.group, result.blockers, planned.blockers)
   }
+
+  claim if succeeds { shows_moves(state, planned.group, result.moved) }
 
   deletion.Plan { group, blockers } = deletion.checked_plan(state, id, heir)
   conflicts = handover.conflicts(state, group)
@@ -83,6 +88,14 @@ spec fn shows_records(state: State, group: Group, shown: [Affected]) -> Bool {
 spec fn shows_links(state: State, group: Group, shown: [Affected], links: [Link]) -> Bool {
   shown.size == links.size and every i, link in links {
     shown[i].id == link.source and shown[i].explains(state, group, link)
+  }
+}
+
+spec fn shows_moves(state: State, group: Group, shown: [Moved]) -> Bool {
+  shown.size == group.moved.size and every i, move in group.moved.entry_list() {
+    shown[i].affected.value.id == move.key.source
+      and shown[i].affected.value.explains(state, group, move.key)
+      and shown[i].had_heir == move.value.had_heir
   }
 }
 

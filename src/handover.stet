@@ -158,8 +158,6 @@ pub fn conflicts(state: State, group: Group) -> List<Problem> {
   prove if is_valid(state) and is_unblocked(state, group, heir) {
     is_handed_over(state, draft, group.root, heir) and found.is_empty() == is_valid(draft)
   } by {
-    adds_what_is_missing(state, group, heir)
-    prove is_handed_over(state, draft, group.root, heir)
     only_moves_can_misfit(state, draft, group, heir)
   }
 

@@ -58,7 +58,4 @@ pub proof fn stays_restorable(before: State, after: State, entry_id: Text, entry
   }
 
   claim strands_nothing(after)
-
-  prove has_its_definitions(after, entry)
-  prove has_its_records(after, entry)
 }

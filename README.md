@@ -2,7 +2,7 @@
 
 An HTTP service for custom record types whose links block, cascade or clear on deletion. Editors
 preview a deletion, see the chain of reasons for each affected record, send the whole group to the
-trash, and restore it exactly.
+trash, and restore it exactly. A deletion can also hand the links to its record to another one.
 
 ## Running it
 
@@ -43,10 +43,10 @@ api POST /trash/$entry/restore
 | `GET`, `POST /types/:name/records` | editor | Lists records, oldest first, or creates one from `values` and `links` |
 | `GET`, `PATCH /records/:id` | editor | An edit changes what it names in `values`, `links`, `add_links` and `remove_links` |
 | `GET /records/:id/incoming` | editor | The links that point at a record |
-| `GET /records/:id/deletion` | editor | The preview |
-| `DELETE /records/:id` | editor | Sends the group to the trash. With `?fingerprint=`, only if that preview still holds |
+| `GET /records/:id/deletion` | editor | The preview. With `?hand_to=`, that of a handover |
+| `DELETE /records/:id` | editor | Sends the group to the trash. With `?fingerprint=`, only if that preview still holds. With `?hand_to=`, it's a handover |
 | `GET /trash`, `GET /trash/:id` | editor | The deletions, newest first, or one with its records and reasons |
-| `POST /trash/:id/restore` | editor | Brings back the group and its cleared links, or says why it can't |
+| `POST /trash/:id/restore` | editor | Brings back the group and its cleared and moved links, or says why it can't |
 | `DELETE /trash/:id` | admin | Purges it for good |
 
 The administrator is an editor too. A list of records, links or deletions takes `limit`, and `from`,
@@ -70,13 +70,27 @@ nothing. Only the end result is judged, so one edit can swap the only target of 
 Naming a link both in `links` and in one of the others, or both adding and removing one id on one
 link, gets 400 `conflicting_edit`.
 
-**A preview** has `can_delete`, a `fingerprint`, and the lists `deleted`, `cleared` and `blockers`.
-Each entry has a record's `id`, `type` and `label`, and the `chain` of links from it to the record
-that was chosen. After 8 links `chain_is_cut` is true, and the chain goes on in its last target's
-entry.
+**A preview** has `can_delete`, a `fingerprint`, and the lists `deleted`, `cleared`, `moved`,
+`blockers` and `problems`. Each entry of the first four has a record's `id`, `type` and `label`, and
+the `chain` of links from it to the record that was chosen. After 8 links `chain_is_cut` is true, and
+the chain goes on in its last target's entry. `moved` and `problems` are empty for a plain deletion.
+
+**A handover** is a deletion with `?hand_to=ID`, which names the heir: another live record of the same
+type. Only the chosen record goes to the trash, with its values and its own links. Each link to it
+from a third record moves to the heir, whatever its `on_delete`, and `had_heir` says whether that
+source had the heir there already. A link from the heir is cleared if it's set to clear, and otherwise
+blocks. The end result has to fit the definitions. The refusals, in order, are 404, 422
+`invalid_heir`, 422 `too_large`, 409 `blocked`, 409 `cannot_hand_over` and 409 `stale_preview`. A
+preview gets only the first three, and lists in `problems` what `cannot_hand_over` would.
+
+Its restore puts the moved links back, and removes those that the handover added to the heir, who
+keeps every other. While the heir is in the trash, the restore is refused, and the heir's entry can't
+be purged. Purging a handover leaves the heir's links as they are.
 
 **An entry in the trash** says who made the deletion, by the member's id in `deleted_by` and their name
-in `deleted_by_name`.
+in `deleted_by_name`. It has a `deleted_count`, a `cleared_count` and a `moved_count`, and the heir's
+id in `handed_to`, which is null for a plain deletion. `GET /trash/:id` also lists the `moved` links,
+each with its old target and `had_heir`.
 
 **A refusal** has an `error` and a `message`. One about records also lists up to 100 `problems`, such
 as `{"problem": "value_taken", "record": "…", "field": "name", "other": "…"}`. src/problems.stet has
@@ -85,8 +99,9 @@ them all.
 **Limits.** A type has up to 100 fields, a text 10,000 bytes and a request 256 KiB. A number is exact,
 with up to 4 decimal places and a size of up to about 900 trillion. One deletion may affect 50,000
 records and links, and 25 MB of values, each of which counts as 100 bytes plus its text. Restoring
-that much takes 5 to 20 seconds, while other writes wait. All the data has to fit in half of the
-memory, and the largest group needs about 500 MB more.
+that much takes 5 to 20 seconds, while other writes wait. A moved link counts once. The largest
+handover takes about 8 seconds, as does its restore, and its preview takes 4. All the data has to fit
+in half of the memory, and the largest group needs about 500 MB more.
 
 ## What's proved
 
@@ -102,14 +117,14 @@ writing its JSON are only tested.
   field's kind, no required field is empty, and each link joins the right types and has no more or
   fewer records than it allows.
 - **No deletion gets past a link.** A record outlives one that it points at only if that link is set
-  to clear.
+  to clear, or a handover has made it point at the heir by the same link.
 - **Nothing that's deleted is lost.** A deleted record is in the trash with the values that it had,
   and so is each link to or from it. An entry stays as it is until it's restored whole, or a change
   names it as purged.
-- **Nothing in the trash is stranded.** The record at the other end of each of an entry's links is
-  live or in the trash. Its types, fields and links are still defined, and each field has the same
-  kind and each link the same two types. A restore may still have to wait for a value to be freed,
-  or a definition to be loosened.
+- **Nothing in the trash is stranded.** An entry's heir, and the record at the other end of each of
+  its links, is live or in the trash. Its types, fields and links are still defined, and each field
+  has the same kind and each link the same two types. A restore may still have to wait for a value to
+  be freed, or a definition to be loosened.
 - **Only an administrator changes definitions or purges the trash.** The order of a type's fields,
   which decides labels, isn't covered.
 - **A request that's refused for stray input never reaches its route,** so it changes nothing.
@@ -121,20 +136,28 @@ writing its JSON are only tested.
 - **`add_links` and `remove_links` change no target that they don't name,** nor the trash. An edit
   that contradicts itself is refused. That a refused edit saves nothing is the store's job, and is
   only tested.
-- **A deletion's plan is exact.** It has the chosen record and all that cascades from it, each with a
-  real chain of reasons, and nothing else. Its cleared links and its blockers are just the clearing
-  and blocking links that enter the group from outside. The search for the group ends.
-- **A preview lists just that plan,** with its fingerprint. Each chain follows real links, and
-  reaches the chosen record or is marked as cut after 8 links, at another record of the group.
+- **A plain deletion's plan is exact.** It has the chosen record and all that cascades from it, each
+  with a real chain of reasons, and nothing else. Its cleared links and its blockers are just the
+  clearing and blocking links that enter the group from outside. The search for the group ends.
+- **So is a handover's.** It has only the chosen record. It moves just the links to it from third
+  records, each with the right `had_heir`, and clears or is blocked by just those from the heir. If
+  nothing blocks it, it has a problem exactly when the end result wouldn't fit the definitions.
+- **A preview lists just that plan,** with its fingerprint and its problems. Each chain follows real
+  links, and reaches the chosen record or is marked as cut after 8 links, at another record of the
+  group.
 - **A deletion does just what its plan says,** and leaves the definitions and the rest of the trash
-  alone. It's refused, and changes nothing, exactly when the record isn't live, there's a blocker,
-  the fingerprint differs or the group is too large.
-- **A restore puts back all of its records and links and touches nothing else, or changes nothing.**
-  It's refused only if there's no such entry, or putting it back would leave a record or a link that
-  doesn't fit. Straight after its deletion it's never refused, and leaves every record and link as
-  it was before.
+  alone. It's refused, and changes nothing, exactly when the record isn't live, the heir isn't valid,
+  there's a blocker or a problem, the fingerprint differs or the group is too large.
+- **A handover deletes only the chosen record,** and every other record but the heir that pointed at
+  it then points at the heir, by the same link. No link changes but those, and the ones to and from
+  the chosen record.
+- **A restore puts back all of its records and links, or changes nothing.** It removes the links that
+  its handover added to the heir, and touches nothing else. It's refused only if there's no such
+  entry, its heir isn't live, or putting it back would leave a record or a link that doesn't fit.
+  Straight after its deletion or handover it's never refused, and leaves every record and link as it
+  was before.
 - **A purge drops its own entry and nothing else.** It's refused exactly when there's no such entry,
-  or another has a link to or from one of its records.
+  or another has one of its records as its heir, or at an end of a link.
 - **Changing or removing a definition edits no record, link or entry.**
 
 ## What's checked on every change
@@ -148,17 +171,19 @@ problem exactly when there is one. The rest of these checks is only tested.
 
 - That an edit or a new definition is accepted whenever it should be, and that a definition is
   saved as it was sent.
-- That a fingerprint goes stale exactly when the damage changes, that the oldest entry can always be
-  purged, and what the lists show. src/model.tests compares the server with a plain model over long
-  random walks, which have one type with one field.
+- That a fingerprint goes stale exactly when the damage, the heir or a `had_heir` changes, that the
+  oldest entry can always be purged, and what the lists show. src/model.tests compares the server with
+  a plain model over long random walks, which have one type with one field.
 - Which input is stray, such as a misspelled fingerprint. src/api/stray_input.tests tries every route.
 - The deleter's name, including on an entry that was saved without one.
-- How a group's size is counted, labels, and the problems that a refusal lists.
+- How a group's size is counted, labels, the order of refusals, and which problems a refusal or a
+  preview lists.
 - Races, crashes, disk faults, that strangers are kept out and editors can't manage accounts, and that
   no request causes a panic.
 - The largest group, which test/run.stet deletes and restores on the built server, and wide links:
   test/wide_link.stet takes one target off 10,002, and empties 63,000. That a restore's cost for each
-  record doesn't grow with other links, types or records (src/trash.tests).
+  record doesn't grow with other links, types or records (src/trash.tests). The largest
+  handover is in slow/handover.stet, which is run by hand.
 
-To read the code, start with src/state.stet, src/deletion.stet and src/trash.stet. The routes are in
-src/api/, and src/validity.stet says what it means for records to fit.
+To read the code, start with src/state.stet, src/deletion.stet, src/handover.stet and src/trash.stet.
+The routes are in src/api/, and src/validity.stet says what it means for records to fit.

@@ -1,7 +1,7 @@
 // Takes the largest handover that's allowed through the built server: it's refused for lack of
 // room, previewed, carried out, kept through a kill, and restored.
 //
-// It takes minutes, so the gate leaves it out. After `stet build`, run it like this:
+// It can take over a minute, so the gate leaves it out. After `stet build`, run it like this:
 //   PROGRAM=$PWD/tmp/main DATA=$(mktemp -d) PORT=8099 URL=http://127.0.0.1:8099 \
 //     stet run slow/handover.stet
 import exec

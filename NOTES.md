@@ -24,6 +24,9 @@ None.
 12. Straight after a handover, its restore is never refused, and leaves every record and link exactly
     as before.
 13. A restore takes from the heir only the links that its handover added.
+14. After a rename, each record has the same id, values and links as before, and only that field's
+    name differs.
+15. A rename is saved whole or not at all, and one that's refused changes nothing.
 
 ## Other rules
 - Everyone who's signed in sees and edits every record, and may restore anyone's deletion.
@@ -31,8 +34,8 @@ None.
 - A name is up to 64 lower-case letters, digits and underscores, and begins with a letter. No two
   links share a name, even on different types, and a link's two types never change.
 - A link's targets are a set, shown oldest first. A record may point at itself.
-- No edit touches the trash. So a cleared link comes back with its restore, even if its target was
-  named in `remove_links` meanwhile.
+- No edit of a record touches the trash. So a cleared link comes back with its restore, even if its
+  target was named in `remove_links` meanwhile.
 - `conflicting_edit` depends on the body alone, so it comes before 404 and 422. An empty list still
   names its link.
 - A plain deletion of any one target of a cascading link deletes the source, even if it has others.
@@ -41,7 +44,13 @@ None.
 - To get required links in a circle, link the records first and then set `min_targets`.
 - Unique values are compared among the live records of one type. Texts have to match exactly, case
   included, and numbers by amount. Empty fields never clash, but "" is a value like any other.
-- A new definition never edits a record. It's refused unless every live record fits it.
+- A definition that's sent by `PUT` never edits a record. It's refused unless every live record fits
+  it.
+- A rename reaches the records in the trash too, so that rules 4, 6 and 10 still hold. A restore
+  brings each value back under the name that its field has that day, even if another field has since
+  been given the old one.
+- A rename's 400 depends on the body alone, so it comes before the 404 for a type or a field that
+  doesn't exist. Then come `name_taken` and `too_large`. A field's own name is never refused.
 - A type, a link or a field can't be removed, nor a field's kind changed, while the trash uses it.
 - A restore has to fit that day's definitions, such as a field that has since become required. The
   administrator can loosen one to let it through.

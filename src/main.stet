@@ -42,7 +42,7 @@ pub fn main() {
   http_config = http.Config {
     max_body: limits.max_body,
     staff_role: admin_role,
-    logged_params: ["id", "name"],
+    logged_params: ["id", "name", "field"],
   }
 
   // Check the settings first, since opening the data may upgrade it, and that can't be undone.

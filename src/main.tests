@@ -6,7 +6,7 @@ import server/request_search
 import server/scenarios { anonymous, kill, start }
 import ./company { Company, with_company }
 import ./scenes {
-  add_editor, links_body, log_in, new_editor, post_record, put_link, put_type, set_targets,
+  add_editor, links_body, log_in, new_editor, post_record, put_link, put_type, rename, set_targets,
   with_server,
 }
 
@@ -221,10 +221,13 @@ fn set_up_team(name: Str) -> Customer {
   entry = editor.delete("/records/{notes[0]}").text_at("id")
   _ = editor.post("/trash/{entry}/restore", "")
   _ = editor.delete("/records/{notes[3]}")
+  _ = rename(admin, "note", "text", "words")
+  _ = rename(admin, "note", "words", "text")
   Customer {
     people: [admin, editor],
     refused: [
       (editor, "PUT DELETE /types/:name"),
+      (editor, "POST /types/:name/fields/:field/rename"),
       (editor, "PUT DELETE /links/:name"),
       (editor, "DELETE /trash/:id"),
       (editor, "GET POST DELETE /members/*"),

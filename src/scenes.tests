@@ -32,6 +32,10 @@ pub fn put_type(admin: TestClient, name: Str, fields: Str) -> Reply {
   admin.put("/types/{name}", "\{\"fields\":{fields}}")
 }
 
+pub fn rename(admin: TestClient, type_name: Str, from: Str, to: Str) -> Reply {
+  admin.post("/types/{type_name}/fields/{from}/rename", json.object().put("to", to).finish())
+}
+
 pub fn post_record(client: TestClient, type_name: Str, values: Str) -> Reply {
   client.post("/types/{type_name}/records", "\{\"values\":{values}}")
 }

@@ -3,6 +3,7 @@ import json { Json }
 import server/http { Request, Response, SignedIn, Staff }
 import server/verbs { Verbs }
 import /src/definitions
+import /src/renaming { Rename }
 import /src/schema { LinkType, Name, RecordType }
 import /src/state { database }
 
@@ -14,6 +15,7 @@ pub fn add_routes(edit router: http.Router<Text>) {
 
   // allow(mass-assignment): a definition is exactly what the administrator sends
   router.write("PUT /links/:name", put_link_type)
+  router.write("POST /types/:name/fields/:field/rename", rename_field)
   router.write("DELETE /types/:name", remove_type)
   router.write("DELETE /links/:name", remove_link_type)
 }
@@ -45,6 +47,21 @@ fn put_link_type(
     is_new = not state.link_types.has(name)
     definitions.put_link_type(edit state, name, definition)
     http.json_of(if is_new { 201 } else { 200 }, definition)
+  })
+}
+
+data NewName is Json { to: Name }
+
+fn rename_field(
+  caller: Staff<Text>,
+  request: Request,
+  name: Name,
+  field: Name,
+  new: NewName,
+) -> Response {
+  database.write(request, caller, (state, _) => {
+    rename = Rename { type_name: name, from: field, to: new.to }
+    http.json_of(200, renaming.rename_field(edit state, rename))
   })
 }
 

@@ -15,13 +15,14 @@ table takes_query_name(route: Str, name: Str) -> Bool {
 }
 
 table takes_body(route: Str) -> Bool {
-  "POST /password"            => true
-  "POST /members"             => true
-  "PUT /types/:name"          => true
-  "PUT /links/:name"          => true
-  "POST /types/:name/records" => true
-  "PATCH /records/:id"        => true
-  _                           => false
+  "POST /password"                         => true
+  "POST /members"                          => true
+  "PUT /types/:name"                       => true
+  "POST /types/:name/fields/:field/rename" => true
+  "PUT /links/:name"                       => true
+  "POST /types/:name/records"              => true
+  "PATCH /records/:id"                     => true
+  _                                        => false
 }
 
 // Every request but the health check passes through this on the way to its route.

@@ -1,0 +1,48 @@
+// Renaming a field. Values are kept under their fields' names, so the records change along with the
+// definition.
+import error
+import ./schema { Name, RecordType }
+import ./state { Record, State }
+
+pub data Rename { type_name: Text, from: Text, to: Name }
+
+// Returns the type's definition as it is afterward.
+pub fn rename_field(edit state: State, rename: Rename) -> RecordType {
+  Rename { type_name, from, to } = rename
+  current = error.found(state.types.get(type_name))
+  if not current.fields.has(from) { fail error.not_found() }
+  if to == from { return current }
+  if current.fields.has(to) {
+    fail error.conflict("Another field of this type has that name.", code: "name_taken")
+  }
+
+  if state.trash_uses_field(type_name, from) {
+    fail error.conflict("Records in the trash have values in this field.", code: "in_use")
+  }
+
+  ids = state.records_of(type_name).filter(id => rename.affects(state.record(id)))
+  definition = RecordType { fields: rename.of_keys(current.fields) }
+  state.types.put(type_name, definition)
+  for id in ids { state.records.put(id, rename.of_record(state.record(id))) }
+  definition
+}
+
+fn Rename.affects(self, record: Record) -> Bool {
+  record.type_name == @type_name and record.values.has(@from)
+}
+
+fn Rename.of_record(self, record: Record) -> Record {
+  Record { ..record, values: @of_keys(record.values) }
+}
+
+// Keeps the order, which for a type's fields decides its labels.
+fn Rename.of_keys<T: Copy + Owned>(self, by_name: Map<Name, T>) -> Map<Name, T> {
+  require not by_name.has(@to)
+
+  var renamed = Map<Name, T>()
+  for name, item in by_name {
+    renamed[if name == @from { @to } else { name }] = item
+  }
+
+  renamed
+}

@@ -1,5 +1,6 @@
 // Checks that a change loses nothing that was deleted. It looks only at the rows before and after,
 // so it doesn't depend on how the change was made.
+import ./renaming { Rename }
 import ./state { Link, State }
 import ./trash { Entry }
 
@@ -15,8 +16,8 @@ pub fn keeps_deleted_records(before: State, after: State) -> Bool {
 // Each link that went with one of its ends is in a new entry. One between live records was edited.
 pub fn keeps_deleted_links(before: State, after: State) -> Bool {
   var kept = Set<Link>()
-  _ = after.trash.all_changes(before.trash, (_, _, now) => {
-    if now is some(entry) {
+  _ = after.trash.all_changes(before.trash, (_, was, now) => {
+    if was is none and now is some(entry) {
       kept.extend(entry.group.own_links + entry.group.cleared + entry.group.moved.keys())
     }
 
@@ -30,12 +31,48 @@ pub fn keeps_deleted_links(before: State, after: State) -> Bool {
   })
 }
 
-// No entry is edited, and one leaves the trash only by being restored or purged.
+// An entry is edited only to follow a field's new name, and leaves the trash only by being restored
+// or purged.
 pub fn keeps_entries(before: State, after: State, may_purge: Bool) -> Bool {
+  rename = find_rename(before, after)
   after.trash.all_changes(before.trash, (id, was, now) => {
     entry = was else return true
-    now is none and (is_live(after, entry) or (may_purge and after.last_purged.has(id)))
+    if now is some(edited) { return rename is some(made) and follows(made, entry, edited) }
+    is_live(after, entry) or (may_purge and after.last_purged.has(id))
   })
+}
+
+// Finds a type that has lost one field's name and gained another.
+fn find_rename(before: State, after: State) -> Rename? {
+  var found: Rename? = none
+  _ = after.types.all_changes(before.types, (type_name, was, now) => {
+    if was is some(earlier)
+        and now is some(later)
+        and earlier.fields.keys().filter(name => not later.fields.has(name)) is [from]
+        and later.fields.keys().filter(name => not earlier.fields.has(name)) is [to] {
+      found = Rename { type_name, from, to }
+    }
+
+    true
+  })
+
+  found
+}
+
+fn follows(rename: Rename, was: Entry, now: Entry) -> Bool {
+  now.group == was.group
+    and now.deleted == was.deleted
+    and now.records.keys() == was.records.keys()
+    and was.records.all((id, record) => {
+      var wanted = copy record
+      if record.type_name == rename.type_name
+          and wanted.values.swap_remove(rename.from) is some(value)
+          and wanted.values.put(rename.to, value) is not none {
+        return false  // One value has replaced another.
+      }
+
+      now.records[id] == wanted
+    })
 }
 
 fn is_live(state: State, entry: Entry) -> Bool {

@@ -221,8 +221,12 @@ fn set_up_team(name: Str) -> Customer {
   entry = editor.delete("/records/{notes[0]}").text_at("id")
   _ = editor.post("/trash/{entry}/restore", "")
   _ = editor.delete("/records/{notes[3]}")
-  _ = rename(admin, "note", "text", "words")
-  _ = rename(admin, "note", "words", "text")
+
+  // The access test needs a request that works twice, which only a rename to the same name does.
+  for (from, to) in [("text", "text"), ("text", "words"), ("words", "text")] {
+    _ = rename(admin, "note", from, to)
+  }
+
   Customer {
     people: [admin, editor],
     refused: [

@@ -1,8 +1,10 @@
 // Renaming a field. Values are kept under their fields' names, so the records change along with the
-// definition.
+// definition. So do those in the trash, or a restore would lose a value or put it in the wrong
+// field.
 import error
 import ./schema { Name, RecordType }
 import ./state { Record, State }
+import ./trash { Entry }
 
 pub data Rename { type_name: Text, from: Text, to: Name }
 
@@ -16,14 +18,12 @@ pub fn rename_field(edit state: State, rename: Rename) -> RecordType {
     fail error.conflict("Another field of this type has that name.", code: "name_taken")
   }
 
-  if state.trash_uses_field(type_name, from) {
-    fail error.conflict("Records in the trash have values in this field.", code: "in_use")
-  }
-
   ids = state.records_of(type_name).filter(id => rename.affects(state.record(id)))
+  entry_ids = state.entries_using_field(type_name, from)
   definition = RecordType { fields: rename.of_keys(current.fields) }
   state.types.put(type_name, definition)
   for id in ids { state.records.put(id, rename.of_record(state.record(id))) }
+  for id in entry_ids { state.trash.put(id, rename.of_entry(state.entry(id))) }
   definition
 }
 
@@ -32,7 +32,13 @@ fn Rename.affects(self, record: Record) -> Bool {
 }
 
 fn Rename.of_record(self, record: Record) -> Record {
-  Record { ..record, values: @of_keys(record.values) }
+  if @affects(record) { Record { ..record, values: @of_keys(record.values) } } else { record }
+}
+
+fn Rename.of_entry(self, entry: Entry) -> Entry {
+  var records = Map<Text, Record>()
+  for id, record in entry.records { records[id] = @of_record(record) }
+  Entry { ..entry, records }
 }
 
 // Keeps the order, which for a type's fields decides its labels.

@@ -181,3 +181,92 @@ test "2,002 records keep their order, and renaming back leaves the list as it wa
     expect shop.customers() == before
   })
 }
+
+// ## The trash
+
+// Deletes a record, and returns the id of its entry in the trash.
+fn Shop.trash(self, id: Str) -> Text { @editor.delete("/records/{id}").text_at("id") }
+
+fn Shop.restore(self, entry: Str) -> Reply { @editor.post("/trash/{entry}/restore", "") }
+
+test "a record in the trash keeps its label, and comes back under the new name" {
+  with_shop(shop => {
+    entry = shop.trash(shop.acme)
+    shown = shop.editor.get("/trash/{entry}").body
+    shop.rename("name", "title")
+    if each(false, true) {
+      kill()
+      start([])
+    }
+
+    expect shop.editor.get("/trash/{entry}").body == shown
+    expect shop.restore(entry).text_at("label") == "Acme"
+    expect shop.values(shop.acme) == `{"title":"Acme","phone":"123","credit":10.5}`
+    expect shop.has_ann_as_manager(shop.acme)
+  })
+}
+
+test "a restored value goes back to its own field, though another has its old name" {
+  with_shop(shop => {
+    entries = [shop.trash(shop.acme), shop.trash(shop.bolt)]
+    for (from, to) in [("name", "spare"), ("phone", "name"), ("spare", "phone")] {
+      shop.rename(from, to)
+    }
+
+    for entry in entries { expect shop.restore(entry).status() == 200 }
+    expect shop.values(shop.acme) == `{"phone":"Acme","name":"123","credit":10.5}`
+    expect shop.values(shop.bolt) == `{"phone":"Bolt"}`
+  })
+}
+
+test "the trash needs a renamed field, and not a new one that has the old name" {
+  with_shop(shop => {
+    entry = shop.trash(shop.acme)
+    shop.rename("phone", "mobile")
+    expect put_type(shop.admin, "customer", customer_fields(["name", "phone", "credit"]))
+        .text_at("error")
+      == "in_use"
+    kept: List<Text> = ["name", "mobile", "credit"]
+    for names in [kept + ["phone"], kept] {
+      expect put_type(shop.admin, "customer", customer_fields(names)).status() == 200
+    }
+
+    expect shop.restore(entry).status() == 200
+    expect shop.values(shop.acme) == `{"name":"Acme","mobile":"123","credit":10.5}`
+  })
+}
+
+test "a value that has since been taken under the new name stops a restore" {
+  with_shop(shop => {
+    entry = shop.trash(shop.acme)
+    shop.rename("name", "title")
+    expect post_record(shop.editor, "customer", `{"title":"Acme"}`).status() == 201
+    reply = shop.restore(entry)
+    expect refusal(reply) == "409 value_taken" and reply.text_at("problems.0.field") == "title"
+  })
+}
+
+test "another type's record in the same entry isn't touched, whichever name it has" {
+  with_shop(shop => {
+    expect put_link(shop.admin, "manager", "customer", "staff", "cascade").status() == 200
+    entry = shop.trash(shop.ann)
+    shop.rename("name", "title")
+    shop.rename("phone", "name")
+    expect shop.restore(entry).int_at("deleted_count") == 2
+    expect shop.values(shop.ann) == `{"name":"Ann"}`
+    expect shop.values(shop.acme) == `{"title":"Acme","name":"123","credit":10.5}`
+  })
+}
+
+test "a rename spoils neither a preview's fingerprint nor a handover's restore" {
+  with_shop(shop => {
+    bo = post_record(shop.editor, "staff", `{"name":"Bo"}`).text_at("id")
+    fingerprint =
+      shop.editor.get("/records/{shop.ann}/deletion?hand_to={bo}").text_at("fingerprint")
+    expect rename(shop.admin, "staff", "name", "nickname").status() == 200
+    entry = shop.trash("{shop.ann}?hand_to={bo}&fingerprint={fingerprint}")
+    expect rename(shop.admin, "staff", "nickname", "alias").status() == 200
+    expect shop.restore(entry).int_at("moved_count") == 1
+    expect shop.values(shop.ann) == `{"alias":"Ann"}` and shop.has_ann_as_manager(shop.acme)
+  })
+}

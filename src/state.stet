@@ -124,6 +124,11 @@ pub fn State.record(self, id: Str) -> Record {
   @records.get(id) else panic("links and plans name only live records")
 }
 
+// For an id that came from one of the trash's indexes.
+pub fn State.entry(self, id: Str) -> Entry {
+  @trash.get(id) else panic("an index names only entries that are there")
+}
+
 // Returns none unless the record is live.
 pub fn State.type_name(self, id: Str) -> Text? {
   @records.read(id, record => copy record.type_name)
@@ -268,6 +273,10 @@ pub fn State.trash_uses_field(self, type_name: Str, field: Str) -> Bool {
   }
 
   @trash.count_by(it => it.field, (type_name, field)) > 0
+}
+
+pub fn State.entries_using_field(self, type_name: Str, field: Str) -> List<Text> {
+  @trash.all_with_key(it => it.field, (type_name, field)).keys()
 }
 
 pub fn State.uses_link_type(self, name: Str) -> Bool {

@@ -1,6 +1,7 @@
 // These tests break each rule in `State.rules` on purpose. The routes never do, so nothing else
 // would notice if a rule were weakened or removed.
 
+import ./renaming
 import ./schema { Field }
 
 fn tag(word: Str) -> Record {
@@ -141,7 +142,7 @@ test "a handover has to keep each link that it moved, and its restore has to bri
   }) == if is_dropped { lost } else { none }
 }
 
-test "only an administrator's purge drops an entry, and nothing edits one" {
+test "only an administrator's purge drops an entry, and nothing but a rename edits one" {
   expect broken_rule(admin_role, state => trash.purge(edit state, "old entry")) is none
   expect broken_rule(0, state => trash.purge(edit state, "old entry")) == lost
 
@@ -155,5 +156,32 @@ test "only an administrator's purge drops an entry, and nothing edits one" {
   expect broken_rule(role, state => {
     state.last_purged.put("another entry", ())
     state.trash.remove("old entry")
+  }) == lost
+}
+
+test "a rename may change just that field's name in an entry" {
+  rename = renaming.Rename { type_name: "tag", from: "word", to: "term" }
+  expect broken_rule(admin_role, state => _ = renaming.rename_field(edit state, rename)) is none
+  expect broken_rule(0, state => _ = renaming.rename_field(edit state, rename))
+    == "only an administrator changes definitions"
+
+  expect broken_rule(admin_role, state => {
+    _ = renaming.rename_field(edit state, rename)
+    _ = state.trash.update("old entry", entry => match each(0..7) {
+      0 => entry.records["old"].values["term"] = :text("changed")
+      1 => entry.records["old"].values["word"] = :text("old")
+      2 => entry.records["old"].values.clear()
+      3 => entry.records["old"].type_name = "note"
+      4 => entry.records.clear()
+      5 => entry.group.cleared.clear()
+      else => entry.deleted.by = "bo"
+    })
+  }) == lost
+
+  // The definition has to change with it.
+  expect broken_rule(admin_role, state => {
+    _ = state.trash.update("old entry", entry => {
+      entry.records["old"].values = Map.of_pairs([("term", :text("old"))])
+    })
   }) == lost
 }

@@ -1,4 +1,6 @@
-import ./schema { LinkType }
+import ./renaming { Rename, rename_field }
+import ./schema { Field, LinkType, RecordType }
+import ./trash
 import ./state { Link, Record }
 
 test "a deletion may reach each limit, but not pass it" {
@@ -54,4 +56,47 @@ test "a moved link counts once, whether or not its source has the heir" {
   plan = deletion.plan(state, "a", "heir")
   expect is_within(state, plan, Limits { max_rows: 2 })
   expect not is_within(state, plan, Limits { max_rows: 1 })
+}
+
+// The tag "a" is live, and "b" is in the trash with a note that points at it. Each of the three has
+// one value of 5 bytes. The tags "c" and "d", of which "d" is in the trash, have none.
+fn tags_to_rename() -> State {
+  var state = State {}
+  for name in ["tag", "note"] {
+    state.types.put(name, RecordType { fields: Map.of_pairs([("word", Field { kind: :text })]) })
+  }
+
+  for (id, type_name) in [("a", "tag"), ("b", "tag"), ("note", "note")] {
+    state.records.put(id, Record { type_name, values: Map.of_pairs([("word", :text("12345"))]) })
+  }
+
+  for id in ["c", "d"] {
+    state.records.put(id, Record { type_name: "tag", values: Map() })
+  }
+
+  state.link_types.put("about", LinkType { from: "note", to: "tag", on_delete: :cascade })
+  state.links.put(Link { source: "note", name: "about", target: "b" }, ())
+  for id in ["b", "d"] {
+    trash.delete(edit state, id, none, id, trash.Stamp { by: "ann", at: Moment.epoch() })
+  }
+
+  state
+}
+
+test "a rename counts the live records that have a value, and all of each entry that has one" {
+  var state = tags_to_rename()
+  rename = Rename { type_name: "tag", from: "word", to: "term" }
+  for most in [Limits { max_rows: 3 }, Limits { max_value_bytes: 314 }] {
+    expect rename_field(edit state, rename, most) fails error.Error { status: 422, .. }
+  }
+
+  expect rename_field(edit state, rename, Limits { max_rows: 4, max_value_bytes: 315 }).fields
+      .keys()
+    == ["term"]
+}
+
+test "a field of any size may keep its own name" {
+  var state = tags_to_rename()
+  same = Rename { type_name: "tag", from: "word", to: "word" }
+  expect rename_field(edit state, same, Limits { max_rows: 0 }).fields.keys() == ["word"]
 }

@@ -2,6 +2,7 @@
 // definition. So do those in the trash, or a restore would lose a value or put it in the wrong
 // field.
 import error
+import ./limits { Limits }
 import ./schema { Name, RecordType }
 import ./state { Record, State }
 import ./trash { Entry }
@@ -9,7 +10,11 @@ import ./trash { Entry }
 pub data Rename { type_name: Text, from: Text, to: Name }
 
 // Returns the type's definition as it is afterward.
-pub fn rename_field(edit state: State, rename: Rename) -> RecordType {
+pub fn rename_field(
+  edit state: State,
+  rename: Rename,
+  most: Limits = limits.for_rename,
+) -> RecordType {
   Rename { type_name, from, to } = rename
   current = error.found(state.types.get(type_name))
   if not current.fields.has(from) { fail error.not_found() }
@@ -20,6 +25,14 @@ pub fn rename_field(edit state: State, rename: Rename) -> RecordType {
 
   ids = state.records_of(type_name).filter(id => rename.affects(state.record(id)))
   entry_ids = state.entries_using_field(type_name, from)
+  if not limits.can_rewrite(state, ids, entry_ids, most) {
+    fail error.new(
+      422,
+      "Too many records, live or in the trash, have this field.",
+      code: "too_large",
+    )
+  }
+
   definition = RecordType { fields: rename.of_keys(current.fields) }
   state.types.put(type_name, definition)
   for id in ids { state.records.put(id, rename.of_record(state.record(id))) }

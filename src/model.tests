@@ -3,14 +3,14 @@
 import json { Json }
 import random
 import server/scenarios { Reply, TestClient, kill, start }
-import ./scenes { log_in, post_record, put_type, set_targets, set_values, with_server }
+import ./scenes { log_in, post_record, put_type, rename, set_targets, set_values, with_server }
 
 const max_nodes = 12
 
 type Node = Int where 0 <= it < max_nodes
 type Code = Int where 0 <= it <= max_nodes
 
-// The definition of the one field, `code`.
+// The definition of the one field, which holds a node's code.
 data FieldRule is Json { kind: Text = "text", required: Bool = false, unique: Bool = true }
 
 data LinkRule is Json {
@@ -49,6 +49,7 @@ data Bundle {
 // A definition that's none has been removed.
 data Model {
   field: FieldRule? = FieldRule {},
+  field_name: Text = "code",
   rules: List<LinkRule?>,  // by relation
   live: List<Node>,
   codes: List<Code?>,  // by node, whether or not it's live
@@ -102,6 +103,8 @@ fn Model.written(self, code: Code?) -> Text {
   number = code else return "null"
   if @field?.kind == "number" { "{number}" } else { json.quote("{number}") }
 }
+
+fn Model.written_values(self, code: Code?) -> Text { "\{\"{@field_name}\":{@written(code)}}" }
 
 fn Model.doomed(self, root: Node) -> List<Node> {
   var nodes: List<Node> = [root]
@@ -240,7 +243,8 @@ fn expect_same_records(served: Served, model: Model) {
 
   var edges = List<Edge>()
   for record in records {
-    expect (record.values.get("code").map(value => value.json()) else "null")
+    expect record.values.all((name, _) => name == model.field_name)
+    expect (record.values.get(model.field_name).map(value => value.json()) else "null")
       == model.written(model.codes[served.node(record.id)])
     for link, targets in record.links {
       edges += targets.map(target => served.edge(Step { source: record.id, link, target }))
@@ -459,7 +463,7 @@ fn Model.apply(edit self, source: Node, list: TargetList) {
 }
 
 fn set_code(served: Served, edit model: Model, node: Node, code: Code?) {
-  reply = set_values(served.client, served.ids[node], "\{\"code\":{model.written(code)}}")
+  reply = set_values(served.client, served.ids[node], model.written_values(code))
   if model.field is none {
     expect reply.status() == 422
     return
@@ -507,7 +511,7 @@ fn purge(served: Served, edit model: Model, position: Size) {
 // Gives a purged node a new record, which points at `target` by each link that's required.
 fn create(edit served: Served, edit model: Model, node: Node, code: Code?, target: Node) {
   var next = copy model, links = json.object()
-  values = if model.field is none { `{}` } else { "\{\"code\":{model.written(code)}}" }
+  values = if model.field is none { `{}` } else { model.written_values(code) }
   next.live.push(node)
   next.codes[node] = if model.field is none { none } else { code }
   for relation in Relation.all {
@@ -524,7 +528,12 @@ fn create(edit served: Served, edit model: Model, node: Node, code: Code?, targe
 }
 
 fn define_field(served: Served, edit model: Model, field: FieldRule?) {
-  fields = if field is some(rule) { json.object().put("code", rule) } else { json.object() }
+  fields = if field is some(rule) {
+    json.object().put(model.field_name, rule)
+  } else {
+    json.object()
+  }
+
   reply = put_type(served.client, "node", fields.finish())
   if field?.kind != model.field?.kind and not model.has_no_codes() {
     expect reply.status() == 409
@@ -532,6 +541,13 @@ fn define_field(served: Served, edit model: Model, field: FieldRule?) {
   }
 
   expect_if_valid(reply, 409, edit model, Model { ..model, field })
+}
+
+// Nothing but the name changes, for live nodes and deleted ones alike.
+fn rename_field(served: Served, edit model: Model, from: Str, to: Str) {
+  exists = model.field is not none and from == model.field_name
+  expect rename(served.client, "node", from, to).status() == if exists { 200 } else { 404 }
+  if exists { model.field_name = to }
 }
 
 fn define_link(served: Served, edit model: Model, relation: Relation, rule: LinkRule?) {
@@ -565,6 +581,7 @@ type Action =
   | purge(Size)
   | create(Node, Code?, Node)
   | define_field(FieldRule?)
+  | rename_field(Text, Text)
   | define_link(Relation, LinkRule?)
   | crash
 
@@ -585,6 +602,7 @@ fn act(edit served: Served, edit model: Model, action: Action) {
       create(edit served, edit model, node, code, target)
     }
     :define_field(field) => define_field(served, edit model, field)
+    :rename_field(from, to) => rename_field(served, edit model, from, to)
     :define_link(relation, rule) => define_link(served, edit model, relation, rule)
     :crash => {
       kill()
@@ -593,7 +611,9 @@ fn act(edit served: Served, edit model: Model, action: Action) {
   }
 
   expect_same_records(served, model)
-  if action is :delete(_, _) | :restore(_) | :purge(_) | :crash { expect_same_trash(served, model) }
+  if action is :delete(_, _) | :restore(_) | :purge(_) | :rename_field(_, _) | :crash {
+    expect_same_trash(served, model)
+  }
 }
 
 // ## Choosing what to do
@@ -659,7 +679,7 @@ fn choose_actions(edit rng: random.Rng, model: Model) -> List<Action> {
 
   code: Code? = if rng.below(3) == 0 { none } else { rng.below(node_count + 1) }
   heir = rng.below(node_count)
-  match rng.below(210) {
+  match rng.below(220) {
     0..=39 => [:toggle(Edge { source: node, relation, target: rng.below(node_count) })]
     40..=54 if rng.choice(model.edges) is some(edge) => [:toggle(edge)]
     55..=64 => [:set_code(node, code)]
@@ -683,6 +703,10 @@ fn choose_actions(edit rng: random.Rng, model: Model) -> List<Action> {
     161..=166 => {
       edge = Edge { source: rng.below(node_count), relation, target: pick(edit rng, [node, heir]) }
       [:preview(node, heir), :toggle(edge), :delete(node, heir)]
+    }
+    167..=176 => {
+      names: List<Text> = ["code", "key", "owner"]  // The last is a link's too.
+      [:rename_field(pick(edit rng, names + [model.field_name]), pick(edit rng, names))]
     }
     else => [:restore(node)]
   }
@@ -719,7 +743,7 @@ fn walk(edit rng: random.Rng, node_count: Size, opening: [Action], turns: Size) 
 test "the server agrees with a plain model" (seed: Int) with scenarios {
   set_time_limit(5m)
   var rng = random.new(seed)
-  walk(edit rng, node_count: 5, opening: [], turns: 525)
+  walk(edit rng, node_count: 5, opening: [], turns: 550)
 }
 
 // This walk starts from one long line of cascades, with a link of any kind at its far end, and
@@ -747,5 +771,5 @@ test "the server agrees with a plain model where chains are cut" (seed: Int) wit
     opening += [:preview(0, none), :toggle(edge)]
   }
 
-  walk(edit rng, max_nodes, opening + [:delete(0, none)], turns: 42)
+  walk(edit rng, max_nodes, opening + [:delete(0, none)], turns: 44)
 }

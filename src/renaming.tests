@@ -1,4 +1,5 @@
 import json { Json }
+import tasks
 import server/scenarios { Reply, TestClient, anonymous, kill, start, stored_rows }
 import ./scenes {
   log_in, new_editor, post_record, put_link, put_type, refusal, rename, set_targets, set_values,
@@ -268,5 +269,83 @@ test "a rename spoils neither a preview's fingerprint nor a handover's restore" 
     expect rename(shop.admin, "staff", "nickname", "alias").status() == 200
     expect shop.restore(entry).int_at("moved_count") == 1
     expect shop.values(shop.ann) == `{"alias":"Ann"}` and shop.has_ann_as_manager(shop.acme)
+  })
+}
+
+// ## Races and failures
+
+test "an edit by the old name that races a rename is either refused, or renamed with the rest" {
+  with_shop(shop => {
+    replies = simulate(only: [], () => tasks.map_index(2, turn => {
+      if turn == 0 {
+        rename(shop.admin, "customer", "phone", "mobile")
+      } else {
+        set_values(shop.editor, shop.bolt, `{"phone":"456"}`)
+      }
+    }))
+
+    expect replies[0].status() == 200
+    if replies[1].status() == 200 {
+      expect shop.values(shop.bolt) == `{"name":"Bolt","mobile":"456"}`
+    } else {
+      expect field_refusal(replies[1]) == "422 unknown_field on phone"
+      expect shop.values(shop.bolt) == `{"name":"Bolt"}`
+    }
+  })
+}
+
+test "a rename reaches a record that's on its way to the trash, and one that's on its way back" {
+  with_shop(shop => {
+    entry = shop.trash(shop.bolt)
+    replies = simulate(only: [], () => tasks.map_index(3, turn => match turn {
+      0 => shop.editor.delete("/records/{shop.acme}")
+      1 => rename(shop.admin, "customer", "name", "title")
+      else => shop.restore(entry)
+    }))
+
+    expect replies.all(reply => reply.status() == 200)
+    expect shop.restore(replies[0].text_at("id")).status() == 200
+    expect shop.values(shop.acme) == `{"title":"Acme","phone":"123","credit":10.5}`
+    expect shop.values(shop.bolt) == `{"title":"Bolt"}`
+  })
+}
+
+test "of two renames that want one name, one wins" {
+  with_shop(shop => {
+    fields = ["name", "phone"]
+    statuses = simulate(
+      only: [],
+      () => tasks.map_index(
+        2,
+        turn => rename(shop.admin, "customer", fields[turn], "key").status(),
+      ),
+    )
+
+    expect statuses.sorted() == [200, 409]
+    expect shop.values(shop.acme)
+      == if statuses[0] == 200 {
+        `{"key":"Acme","phone":"123","credit":10.5}`
+      } else {
+        `{"name":"Acme","key":"123","credit":10.5}`
+      }
+  })
+}
+
+test "whatever fails, a rename is saved whole or not at all, and a retry doesn't repeat it" {
+  with_shop(shop => {
+    entry = shop.trash(shop.bolt)
+    careful = shop.admin.with_header("idempotency-key", "once")
+    reply = simulate(() => rename(careful, "customer", "name", "title"))
+
+    is_saved = shop.fields().contains("title")
+    expect is_saved or reply.end is not :status(200)
+    name = if is_saved { "title" } else { "name" }
+    expect shop.fields() == customer_fields([name, "phone", "credit"])
+    expect shop.values(shop.acme) == "\{\"{name}\":\"Acme\",\"phone\":\"123\",\"credit\":10.5}"
+    expect shop.restore(entry).status() == 200
+    expect shop.values(shop.bolt) == "\{\"{name}\":\"Bolt\"}"
+
+    expect rename(careful, "customer", "name", "title").status() == 200
+    expect shop.values(shop.bolt) == `{"title":"Bolt"}`
   })
 }

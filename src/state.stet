@@ -276,6 +276,14 @@ pub fn State.trash_uses_field(self, type_name: Str, field: Str) -> Bool {
 }
 
 pub fn State.entries_using_field(self, type_name: Str, field: Str) -> List<Text> {
+  claim every entry_id: Text {
+    if @trash.row(entry_id) is some(entry) and not result.has(entry_id) {
+      every _, record in entry.records {
+        not (record.type_name == type_name and record.values.has(field))
+      }
+    }
+  }
+
   @trash.all_with_key(it => it.field, (type_name, field)).keys()
 }
 

@@ -4,7 +4,7 @@ import ./losses
 import ./renaming { Rename }
 import ./restorable { strands_nothing }
 import ./schema { Name }
-import ./state { Link, Record, State }
+import ./state { Record, State }
 import ./staying_valid { stays_valid }
 import ./trash { Entry }
 import ./validity { has_fitting_values, is_valid }

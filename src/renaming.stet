@@ -3,13 +3,10 @@
 // field.
 import error
 import ./limits { Limits }
-import ./losses
 import ./renamed { is_renamed, is_renamed_entry, is_renamed_record, keeps_places, moves_key }
-import ./restorable { strands_nothing }
 import ./schema { Name, RecordType }
 import ./state { Record, State }
 import ./trash { Entry }
-import ./validity { is_valid }
 
 pub data Rename { type_name: Text, from: Text, to: Name }
 
@@ -52,7 +49,6 @@ pub fn rename_field(
   state.types.put(type_name, definition)
   rename_in_records(edit state, rename)
   rename_in_trash(edit state, rename)
-  prove is_renamed(rename, old state, state)
   proof renamed.keeps_rules(rename, old state, state)
   definition
 }

@@ -40,6 +40,7 @@ api POST /trash/$entry/restore
 | `GET /definitions` | editor | Every type and link |
 | `PUT`, `DELETE /types/:name` | admin | Defines, replaces or removes a type |
 | `PUT`, `DELETE /links/:name` | admin | The same for a link |
+| `POST /types/:name/fields/:field/rename` | admin | Gives a field the name in `to`, and returns the type's definition |
 | `GET`, `POST /types/:name/records` | editor | Lists records, oldest first, or creates one from `values` and `links` |
 | `GET`, `PATCH /records/:id` | editor | An edit changes what it names in `values`, `links`, `add_links` and `remove_links` |
 | `GET /records/:id/incoming` | editor | The links that point at a record |
@@ -57,6 +58,11 @@ doesn't take, a body on a write that takes none, or `If-Match` on any write. It 
 403, and before 404. Only the health check, logging in and logging out ignore it.
 
 **A field** has a `kind` (`text`, `number`, `boolean` or `date`), and may be `required` or `unique`.
+
+**A rename** takes `{"to": "new_name"}`. The field keeps its kind, its rules and its place, and each
+record of that type has its value under the new name. That includes those in the trash, which come back
+with it. The old name is then free. A name that another field of the type has gets 409 `name_taken`,
+and the field's own name gets 200 and changes nothing.
 
 **A link** points `from` sources of one type `to` targets of another, or of the same. `min_targets`
 and `max_targets` limit each source, and `max_sources` limits each target. When a target is deleted,
@@ -103,6 +109,13 @@ that much takes 5 to 20 seconds, while other writes wait. A moved link counts on
 handover takes about 8 seconds, as does its restore, and its preview takes 4. All the data has to fit
 in half of the memory, and the largest group needs about 500 MB more.
 
+One rename may rewrite 150,000 records and links, and 75 MB of values, counted in the same way. A
+larger one gets 422 `too_large`. It rewrites each live record that has a value in the field, with all
+of its values but not its links. It also rewrites the whole of each entry in the trash that has such a
+record, links and other types included, so purging those makes room. A rename of 50,000 records with
+five short values takes 3 to 7 seconds, while other writes wait. The slowest that we found, at both
+limits and with every field unique, takes about 50 seconds and 500 MB.
+
 ## What's proved
 
 The proofs take the store library's word for what its tables and indexes do. They cover the calls
@@ -119,8 +132,8 @@ writing its JSON are only tested.
 - **No deletion gets past a link.** A record outlives one that it points at only if that link is set
   to clear, or a handover has made it point at the heir by the same link.
 - **Nothing that's deleted is lost.** A deleted record is in the trash with the values that it had,
-  and so is each link to or from it. An entry stays as it is until it's restored whole, or a change
-  names it as purged.
+  and so is each link to or from it. An entry stays as it is, but for a rename of one of its fields,
+  until it's restored whole or a change names it as purged.
 - **Nothing in the trash is stranded.** An entry's heir, and the record at the other end of each of
   its links, is live or in the trash. Its types, fields and links are still defined, and each field
   has the same kind and each link the same two types. A restore may still have to wait for a value to
@@ -158,7 +171,13 @@ writing its JSON are only tested.
   was before.
 - **A purge drops its own entry and nothing else.** It's refused exactly when there's no such entry,
   or another has one of its records as its heir, or at an end of a link.
-- **Changing or removing a definition edits no record, link or entry.**
+- **Changing a definition by `PUT`, or removing one, edits no record, link or entry.**
+- **A rename changes just that field's name.** The field keeps its kind, its rules and its place. Each
+  record, live or in the trash, keeps its id, its values and its links, and one that had a value in the
+  field has it under the new name and nothing under the old. A rename is refused, and changes nothing,
+  exactly when there's no such type or field, another field has the name, or it's too large. One to the
+  field's own name is accepted, and changes nothing. That it's saved whole is the store's job, and is
+  only tested.
 
 ## What's checked on every change
 
@@ -176,7 +195,7 @@ problem exactly when there is one. The rest of these checks is only tested.
   a plain model over long random walks, which have one type with one field.
 - Which input is stray, such as a misspelled fingerprint. src/api/stray_input.tests tries every route.
 - The deleter's name, including on an entry that was saved without one.
-- How a group's size is counted, labels, the order of refusals, and which problems a refusal or a
+- How a group's or a rename's size is counted, labels, the order of refusals, and which problems a refusal or a
   preview lists.
 - Races, crashes, disk faults, that strangers are kept out and editors can't manage accounts, and that
   no request causes a panic.
@@ -184,6 +203,8 @@ problem exactly when there is one. The rest of these checks is only tested.
   test/wide_link.stet takes one target off 10,002, and empties 63,000. That a restore's cost for each
   record doesn't grow with other links, types or records (src/trash.tests). The largest
   handover is in slow/handover.stet, which is run by hand.
+- A rename of 50,000 records that are at the limit on values, which test/rename.stet makes on the built
+  server.
 
 To read the code, start with src/state.stet, src/deletion.stet, src/handover.stet and src/trash.stet.
 The routes are in src/api/, and src/validity.stet says what it means for records to fit.

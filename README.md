@@ -118,10 +118,17 @@ limits and with every field unique, takes about 50 seconds and 500 MB.
 
 ## What's proved
 
-The proofs take the store library's word for what its tables and indexes do. They cover the calls
-that return, so they don't rule out a panic or running out of time, which saves nothing. All but the
-one on stray input stop short of HTTP: reading a request, handing it to the proved function and
-writing its JSON are only tested.
+The proofs leave out four things:
+
+- **Saving.** They trust the store library's tables and indexes. That a change is saved whole, and that
+  a refused one saves nothing, is only tested.
+- **Other ways to fail.** "Refused" below means refused by this service's rules. Any write can also
+  fail for lack of memory, disk or time, or by a panic. So a server that's nearly full may accept a
+  deletion, and answer its restore with 507 until there's room.
+- **HTTP.** Reading a request and its values, handing it to the proved function and writing the reply
+  are only tested. The rule on stray input is the one exception.
+- **Fingerprints and sizes.** That a fingerprint changes when the damage does, and what counts as too
+  large, are only tested.
 
 **After any request to any route,** including one that's added later, on data that began empty:
 
@@ -132,52 +139,51 @@ writing its JSON are only tested.
 - **No deletion gets past a link.** A record outlives one that it points at only if that link is set
   to clear, or a handover has made it point at the heir by the same link.
 - **Nothing that's deleted is lost.** A deleted record is in the trash with the values that it had,
-  and so is each link to or from it. An entry stays as it is, but for a rename of one of its fields,
-  until it's restored whole or a change names it as purged.
-- **Nothing in the trash is stranded.** An entry's heir, and the record at the other end of each of
+  and so is each link to or from it. Until an entry is restored whole or purged, only renaming a field
+  changes it.
+- **What a restore needs still exists.** An entry's heir, and the record at the other end of each of
   its links, is live or in the trash. Its types, fields and links are still defined, and each field
-  has the same kind and each link the same two types. A restore may still have to wait for a value to
-  be freed, or a definition to be loosened.
-- **Only an administrator changes definitions or purges the trash.** The order of a type's fields,
-  which decides labels, isn't covered.
+  has the same kind and each link the same two types. A restore may still have to wait for another
+  entry's restore, a unique value, room on a link or a looser definition. That entries never wait for
+  each other in a circle isn't proved.
+- **Only an administrator changes definitions or purges the trash.** The proof leaves out a change to
+  just the order of a type's fields.
 - **A request that's refused for stray input never reaches its route,** so it changes nothing.
 
 **Of each operation:**
 
 - **Creating or editing a record saves the values and targets that were sent,** if it's accepted, and
-  leaves every other value, link and record alone. Reading a value from its JSON is only tested.
+  leaves every other value, link and record alone.
 - **`add_links` and `remove_links` change no target that they don't name,** nor the trash. An edit
-  that contradicts itself is refused. That a refused edit saves nothing is the store's job, and is
-  only tested.
-- **A plain deletion's plan is exact.** It has the chosen record and all that cascades from it, each
-  with a real chain of reasons, and nothing else. Its cleared links and its blockers are just the
-  clearing and blocking links that enter the group from outside. The search for the group ends.
-- **So is a handover's.** It has only the chosen record. It moves just the links to it from third
-  records, each with the right `had_heir`, and clears or is blocked by just those from the heir. If
-  nothing blocks it, it has a problem exactly when the end result wouldn't fit the definitions.
-- **A preview lists just that plan,** with its fingerprint and its problems. Each chain follows real
-  links, and reaches the chosen record or is marked as cut after 8 links, at another record of the
-  group.
-- **A deletion does just what its plan says,** and leaves the definitions and the rest of the trash
-  alone. It's refused, and changes nothing, exactly when the record isn't live, the heir isn't valid,
-  there's a blocker or a problem, the fingerprint differs or the group is too large.
+  that contradicts itself is refused.
+- **A plain deletion's preview is exact,** circles included. It lists the chosen record and all that
+  cascades from it, and nothing else. Its cleared links and its blockers are just the clearing and
+  blocking links that enter the group from outside.
+- **So is a handover's.** It lists only the chosen record as deleted. Each link to that record from the
+  heir is cleared or blocks, and each from a third record is moved, with the right `had_heir`. If
+  nothing blocks it, it lists a problem exactly when the end result wouldn't fit the definitions.
+- **Each chain in a preview follows real links.** It reaches the chosen record, or is marked as cut
+  after 8 links, at another record of the group.
+- **A deletion does just what a preview at that moment would show,** and leaves the definitions and the
+  rest of the trash alone. It's refused, and changes nothing, exactly when the record isn't live, the
+  heir isn't valid, there's a blocker or a problem, the fingerprint differs or the group is too large.
 - **A handover deletes only the chosen record,** and every other record but the heir that pointed at
   it then points at the heir, by the same link. No link changes but those, and the ones to and from
   the chosen record.
 - **A restore puts back all of its records and links, or changes nothing.** It removes the links that
-  its handover added to the heir, and touches nothing else. It's refused only if there's no such
-  entry, its heir isn't live, or putting it back would leave a record or a link that doesn't fit.
-  Straight after its deletion or handover it's never refused, and leaves every record and link as it
-  was before.
+  its handover added to the heir, even one that an editor has since made again or a later handover
+  counted on. It touches nothing else. It's refused only if there's no such entry, its heir isn't
+  live, or putting it back would leave a record or a link that doesn't fit.
+- **A deletion or a handover can be undone straight away.** If nothing has changed since, its restore
+  isn't refused, and leaves every record and link as it was before.
 - **A purge drops its own entry and nothing else.** It's refused exactly when there's no such entry,
-  or another has one of its records as its heir, or at an end of a link.
+  or another entry needs one of its records, as its heir or for a link.
 - **Changing a definition by `PUT`, or removing one, edits no record, link or entry.**
 - **A rename changes just that field's name.** The field keeps its kind, its rules and its place. Each
   record, live or in the trash, keeps its id, its values and its links, and one that had a value in the
   field has it under the new name and nothing under the old. A rename is refused, and changes nothing,
   exactly when there's no such type or field, another field has the name, or it's too large. One to the
-  field's own name is accepted, and changes nothing. That it's saved whole is the store's job, and is
-  only tested.
+  field's own name is accepted, and changes nothing.
 
 ## What's checked on every change
 

@@ -28,10 +28,11 @@ pub fn start() -> exec.Child {
   server
 }
 
-pub fn log_in() -> web.Client {
+pub fn log_in(name: Str = "admin") -> web.Client {
   url = settings.url("URL") else panic("URL isn't set")
   var api = web.Client { site: web.site(url), timeout: 120s }
-  token = api.post_json<Session>("/login", `{"name":"admin","password":"a long password"}`).token
+  body = json.object().put("name", name).put("password", "a long password").finish()
+  token = api.post_json<Session>("/login", body).token
   api.auth = web.bearer_from_secret(copy token, url)
   api
 }

@@ -27,6 +27,7 @@ None.
 14. After a rename, each record has the same id, values and links as before, and only that field's
     name differs.
 15. A rename is saved whole or not at all, and one that's refused changes nothing.
+16. Once work that's within the limits has begun, nobody else's write or login makes it fail.
 
 ## Other rules
 - Everyone who's signed in sees and edits every record, and may restore anyone's deletion.
@@ -77,5 +78,6 @@ None.
 - A page of large records may have fewer than `limit`, so go on until `next` is null. A `from` that
   isn't one of that list's gives the first page.
 - A record's label is the first 80 bytes of its first text field that has a value.
+- Writes that waited together aren't always done in the order that they came.
 - A path or a method that has no route gets 404 or 405, whatever is sent with it. A body over the
   limit on a request gets 413, even on a write that takes none.

@@ -116,6 +116,11 @@ record, links and other types included, so purging those makes room. A rename of
 five short values takes 3 to 7 seconds, while other writes wait. The slowest that we found, at both
 limits and with every field unique, takes about 50 seconds and 500 MB.
 
+**Waiting.** A large write runs alone. Other writes, logins and logouts wait for it, and are done
+afterward, while reads go on. Each can wait 2 minutes, and then has 2 more for its own work. One that
+can't get its turn in that time gets 503 `unavailable`, and changes nothing. A write is large if it
+may touch over 500 records and links, or 250 KB of values. Smaller ones are saved together.
+
 ## What's proved
 
 The proofs leave out four things:
@@ -205,6 +210,9 @@ problem exactly when there is one. The rest of these checks is only tested.
   preview lists.
 - Races, crashes, disk faults, that strangers are kept out and editors can't manage accounts, and that
   no request causes a panic.
+- That long work succeeds whoever else writes or logs in, and how long those wait. test/long_*.stet
+  send every kind of write beside each kind of long work, and slow/long_work.stet, which is run by
+  hand, has the largest. src/work.tests checks which writes count as small.
 - The largest group, which test/run.stet deletes and restores on the built server, and wide links:
   test/wide_link.stet takes one target off 10,002, and empties 63,000. That a restore's cost for each
   record doesn't grow with other links, types or records (src/trash.tests). The largest

@@ -6,5 +6,7 @@ limits src/main.stet
   may read $BACKUP_SENT
   // `including` lets an operator link a subfolder to another disk, which they name in MORE_DATA.
   may edit ($DATA or data) including $MORE_DATA
+  // A change that didn't wait for its turn could make a long one fail.
+  only src/api/turns may use saved_state.Database.write, saved_state.Database.change
   // This would let a route out of the proof in `State.rules`.
   nobody may use saved_state.Tx.skip_proof

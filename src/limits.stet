@@ -18,8 +18,15 @@ pub const for_rename = Limits { max_rows: 150_000, max_value_bytes: 75_000_000 }
 // What a value counts for besides its text, since each one has to be indexed and checked.
 const bytes_per_value = 100
 
+// How long a write may take once it has its turn, and how long it may wait for that.
+pub const max_work = 120s
+pub const max_wait = 120s
+
+// A request's own limit leaves room for both, so that waiting never cuts its work short.
+pub const patient: http.Options = http.Options { time_limit: max_wait + max_work + 10s }
+
 // For the routes whose work grows with the stored data: a group, a type or one record's links.
-pub const large_work: http.Options = http.Options { cpu: 60s, time_limit: 120s, memory: 1 << 30 }
+pub const large_work: http.Options = http.Options { ..patient, cpu: 60s, memory: 1 << 30 }
 
 pub const max_body = 256 << 10
 pub const max_change_bytes = 256 << 20
@@ -52,11 +59,11 @@ pub fn can_rewrite(state: State, ids: [Text], entry_ids: [Text], limits: Limits)
   rows <= limits.max_rows and bytes <= limits.max_value_bytes
 }
 
-fn row_count(group: Group) -> Int {
+pub fn row_count(group: Group) -> Int {
   group.reasons.size + group.own_links.size + group.cleared.size + group.moved.size
 }
 
-fn value_bytes(record: Record) -> Int {
+pub fn value_bytes(record: Record) -> Int {
   record.values.values()
     .sum(value => bytes_per_value + if value is :text(text) { text.size } else { 0 })
 }

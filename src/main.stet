@@ -2,6 +2,7 @@
 // README.md says how each one is checked. The routes are in api/, and the data is in state.stet.
 
 import cores
+import semaphore
 import settings
 import system
 import server/auth
@@ -15,6 +16,7 @@ import ./api/deleting
 import ./api/records
 import ./api/stray_input
 import ./api/trash
+import ./api/turns
 import ./limits
 import ./problems
 import ./state { admin_role, database }
@@ -48,7 +50,8 @@ pub fn main() {
   // Check the settings first, since opening the data may upgrade it, and that can't be undone.
   http_config.validate(host)
   with saved_state.Store =
-      database.open(saved_state.Options { max_change_bytes: limits.max_change_bytes }) {
+        database.open(saved_state.Options { max_change_bytes: limits.max_change_bytes }),
+      turns.Door = semaphore.Semaphore.new(1) {
     members.add_admin_from_env("ADMIN_NAME", "ADMIN_PASSWORD", database, admin_role)
     cores.each(config.core_count(port), _ => {
       http.serve(

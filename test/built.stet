@@ -38,7 +38,8 @@ pub fn log_in(name: Str = "admin") -> web.Client {
 }
 
 // Runs `work`, and `meanwhile` a moment later. Then it pauses the server, so that even on a fast
-// machine they overlap for longer than the 10 s after which the store lets a waiting change go first.
+// machine they overlap for longer than the 10 s after which the store lets a waiting change go
+// first.
 pub fn overlap<E>(server: exec.Child, work: fn() fails E, meanwhile: concurrent fn() fails E) {
   _ = tasks.all(work, () => {
     _ = tasks.sleep(200ms)
@@ -69,7 +70,11 @@ pub fn add_records(
   count: Size,
   body: concurrent fn(Int) -> Text,
 ) -> List<Text> {
-  tasks.map_index(count, max_tasks: 50, n => api.post_json<Saved>("/types/{type_name}/records", body(n)).id)
+  tasks.map_index(
+    count,
+    max_tasks: 50,
+    n => api.post_json<Saved>("/types/{type_name}/records", body(n)).id,
+  )
 }
 
 pub fn put_link(api: web.Client, name: Str, definition: Str) {

@@ -1,5 +1,6 @@
-// For the scripts which show that each kind of long write succeeds while every kind of write is sent
-// beside it, and that those do too. A try takes 12 seconds, so they're spread over three scripts.
+// For the scripts which show that each kind of long write succeeds while every kind of write is
+// sent beside it, and that those do too. A try takes 12 seconds, so they're spread over three
+// scripts.
 import error
 import exec
 import json { Json }

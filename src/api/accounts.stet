@@ -4,15 +4,19 @@ import server/account
 import server/http { Anyone, NoLimit, Request, Response, SignedIn, Staff }
 import server/members { Member }
 import server/verbs { Verbs }
+import /src/limits
 import /src/state { database }
+import ./turns
 
 pub fn add_routes(edit router: http.Router<Text>) {
-  router.write("POST /logout", log_out)
   router.read("GET /members", list_members)
-  router.write("DELETE /members/:id", remove_editor)
+  router.with(limits.patient, group => {
+    group.write("POST /logout", log_out)
+    group.write("DELETE /members/:id", remove_editor)
+  })
 
-  // These hash a password, so they get a longer time limit.
-  router.with(members.slow, group => {
+  // These hash a password.
+  router.with(http.Options { ..members.slow, time_limit: limits.patient.time_limit }, group => {
     group.write("POST /login", log_in)
     group.write("POST /password", change_password)
     group.write("POST /members", add_editor)
@@ -21,18 +25,21 @@ pub fn add_routes(edit router: http.Router<Text>) {
 
 // server/members slows down password guessing by itself.
 fn log_in(_: Anyone<NoLimit>, request: Request) -> Response {
-  members.log_in_by_name(request, database)
+  turns.of_account(() => members.log_in_by_name(request, database))
 }
 
 fn log_out(caller: SignedIn<Text>, request: Request) -> Response {
-  members.log_out(request, caller, database)
+  turns.of_account(() => members.log_out(request, caller, database))
 }
 
 data NewPassword is Json { old_password: account.Password, password: account.Password }
 
 fn change_password(caller: SignedIn<Text>, request: Request, form: NewPassword) -> Response {
-  members.new_password(request, caller, form.old_password, form.password, database, (_, member) => {
-    http.json_of(200, member)
+  NewPassword { old_password, password } = form
+  turns.of_account(() => {
+    members.new_password(request, caller, old_password, password, database, (_, member) => {
+      http.json_of(200, member)
+    })
   })
 }
 
@@ -46,7 +53,7 @@ data NewEditor is Json { name: Text, password: Text }
 
 fn add_editor(caller: Staff<Text>, request: Request, editor: NewEditor) -> Response {
   hash = members.hash_password(editor.password, database)
-  database.write(request, caller, (_, tx) => {
+  turns.write(request, caller, :few_rows, (_, tx) => {
     member = members.add_account(edit tx, editor.name, hash, database)
     http.json_of(201, Member { id: member.id, name: member.name, role: member.role })
   })
@@ -54,7 +61,7 @@ fn add_editor(caller: Staff<Text>, request: Request, editor: NewEditor) -> Respo
 
 // Records belong to the company, so an editor's work stays when they go.
 fn remove_editor(caller: Staff<Text>, request: Request, id: Str) -> Response {
-  database.write(request, caller, (_, tx) => {
+  turns.write(request, caller, :few_rows, (_, tx) => {
     members.remove_account(edit tx, id, members.as_staff(caller), database)
     http.empty(204)
   })

@@ -6,6 +6,7 @@ import /src/definitions
 import /src/renaming { Rename }
 import /src/schema { LinkType, Name, RecordType }
 import /src/state { database }
+import ./turns
 
 pub fn add_routes(edit router: http.Router<Text>) {
   router.read("GET /definitions", show_definitions)
@@ -30,7 +31,7 @@ fn show_definitions(_: SignedIn<Text>, request: Request) -> Definitions {
 }
 
 fn put_type(caller: Staff<Text>, request: Request, name: Name, definition: RecordType) -> Response {
-  database.write(request, caller, (state, _) => {
+  turns.write(request, caller, :defining_type(name), (state, _) => {
     is_new = not state.types.has(name)
     definitions.put_type(edit state, name, definition)
     http.json_of(if is_new { 201 } else { 200 }, definition)
@@ -43,7 +44,7 @@ fn put_link_type(
   name: Name,
   definition: LinkType,
 ) -> Response {
-  database.write(request, caller, (state, _) => {
+  turns.write(request, caller, :defining_link(name, definition.from), (state, _) => {
     is_new = not state.link_types.has(name)
     definitions.put_link_type(edit state, name, definition)
     http.json_of(if is_new { 201 } else { 200 }, definition)
@@ -59,21 +60,21 @@ fn rename_field(
   field: Name,
   new: NewName,
 ) -> Response {
-  database.write(request, caller, (state, _) => {
+  turns.write(request, caller, :renaming(name, field), (state, _) => {
     rename = Rename { type_name: name, from: field, to: new.to }
     http.json_of(200, renaming.rename_field(edit state, rename))
   })
 }
 
 fn remove_type(caller: Staff<Text>, request: Request, name: Name) -> Response {
-  database.write(request, caller, (state, _) => {
+  turns.write(request, caller, :few_rows, (state, _) => {
     definitions.remove_type(edit state, name)
     http.empty(204)
   })
 }
 
 fn remove_link_type(caller: Staff<Text>, request: Request, name: Name) -> Response {
-  database.write(request, caller, (state, _) => {
+  turns.write(request, caller, :few_rows, (state, _) => {
     definitions.remove_link_type(edit state, name)
     http.empty(204)
   })

@@ -11,6 +11,7 @@ import /src/state { Link, State, database }
 import /src/trash { Stamp }
 import ./damage { Affected }
 import ./trash as trash_routes
+import ./turns
 
 pub fn add_routes(edit router: http.Router<Text>) {
   router.read("GET /records/:id/deletion", preview)
@@ -113,7 +114,7 @@ fn delete(
   id: Str,
   confirmation: Confirmation,
 ) -> Response {
-  database.write(request, caller, (state, tx) => {
+  turns.write(request, caller, :deleting(id), (state, tx) => {
     entry_id = tx.new_id()
     stamp = Stamp { by: tx.user_id, at: tx.now, by_name: tx.members.get(tx.user_id)?.name }
     trash.delete(edit state, id, confirmation.fingerprint, entry_id, stamp, confirmation.hand_to)

@@ -7,6 +7,7 @@ import /src/records { Changes, Targets }
 import /src/schema { Name }
 import /src/state { Link, Record, State, database }
 import ./paging { Wanted }
+import ./turns
 
 pub fn add_routes(edit router: http.Router<Text>) {
   router.write("POST /types/:name/records", create)
@@ -43,7 +44,7 @@ fn find(state: State, id: Str) -> RecordView { view(state, id, error.found(state
 data NewRecord is Json { values: Map<Name, json.Tree> = Map(), links: Targets = Map() }
 
 fn create(caller: SignedIn<Text>, request: Request, name: Str, new: NewRecord) -> Response {
-  database.write(request, caller, (state, tx) => {
+  turns.write(request, caller, :creating(new.links), (state, tx) => {
     id = tx.new_id()
     records.create(edit state, id, name, Changes { values: new.values, links: new.links })
     http.json_of(201, find(state, id))
@@ -79,7 +80,7 @@ fn list_incoming(_: SignedIn<Text>, request: Request, id: Str, wanted: Wanted) -
 }
 
 fn change(caller: SignedIn<Text>, request: Request, id: Str, changes: Changes) -> Response {
-  database.write(request, caller, (state, _) => {
+  turns.write(request, caller, :editing(id, changes), (state, _) => {
     records.change(edit state, id, changes)
     http.json_of(200, find(state, id))
   })

@@ -9,6 +9,7 @@ import /src/state { Link, State, database }
 import /src/trash { Entry }
 import ./damage { Affected }
 import ./paging { Wanted }
+import ./turns
 
 pub fn add_routes(edit router: http.Router<Text>) {
   router.read("GET /trash", list)
@@ -97,7 +98,7 @@ fn show(_: SignedIn<Text>, request: Request, id: Str) -> EntryView {
 }
 
 fn restore(caller: SignedIn<Text>, request: Request, id: Str) -> Response {
-  database.write(request, caller, (state, tx) => {
+  turns.write(request, caller, :on_entry(id), (state, tx) => {
     restored = find_summary(state, tx.members, id)
     trash.restore(edit state, id)
     http.json_of(200, restored)
@@ -105,7 +106,7 @@ fn restore(caller: SignedIn<Text>, request: Request, id: Str) -> Response {
 }
 
 fn purge(caller: Staff<Text>, request: Request, id: Str) -> Response {
-  database.write(request, caller, (state, _) => {
+  turns.write(request, caller, :on_entry(id), (state, _) => {
     trash.purge(edit state, id)
     http.empty(204)
   })

@@ -1,8 +1,9 @@
 import json
 import tasks
-import server/scenarios { Reply, kill, start }
+import server/scenarios { Reply, kill, move_clock, start, stored_rows }
 import ./builders { Builders, with_builders }
-import ./scenes { links_body, put_link, refusal, set_values }
+import ./roofers { Roofers, with_roofers }
+import ./scenes { links_body, put_link, refusal, set_targets, set_values }
 
 with scenarios
 
@@ -297,6 +298,115 @@ test "two handovers to one heir are undone oldest first, with 2,000 more project
     expect firm.targets(firm.wall, "team") == [firm.ann]
     expect firm.restore(second.text_at("id")).status() == 200 and firm.snapshot() == before
     expect more.all(id => firm.targets(id, "lead") == [firm.ann])
+  })
+}
+
+// ## Two handovers to one heir
+
+// These start from Roof's team of Ann and Bo, who have no other place.
+fn Roofers.hand_to_di(self, id: Str) -> Text {
+  @editor.delete("/records/{id}?hand_to={@di}").text_at("id")
+}
+
+fn Roofers.set_team(self, team: [Text]) {
+  expect set_targets(@editor, @roof, "team", team).status() == 200
+}
+
+// Restores the entry, and returns Roof's team.
+fn Roofers.team_after_restoring(self, entry: Str) -> List<Text> {
+  expect @restore(entry).status() == 200
+  @targets("team")
+}
+
+fn Roofers.expect_needed(self, entry: Str, by: Str) {
+  before = stored_rows()
+  refused = @restore(entry)
+  expect code(refused) == "409 cannot_restore" and stored_rows() == before
+  expect refused.int_at("problems.size") == 1
+  expect refused.json_at("problems.0")
+    == json.object()
+      .put("problem", "needed_by_handover")
+      .put("record", @roof)
+      .put("link", "team")
+      .put("other", @di)
+      .put("trash_entry", by)
+      .finish()
+}
+
+test "a restore is refused while a later handover counts on a link that it would remove" {
+  with_roofers(firm => {
+    (anns, bos) = (firm.hand_to_di(firm.ann), firm.hand_to_di(firm.bo))
+    if each(false, true) {
+      kill()
+      start([])
+    }
+
+    firm.expect_needed(anns, by: bos)
+    expect firm.targets("team") == [firm.di]
+    expect firm.editor.get("/trash").int_at("entries.size") == 2
+    expect firm.team_after_restoring(bos) == [firm.bo, firm.di]
+    expect firm.team_after_restoring(anns) == [firm.ann, firm.bo]
+    _ = firm.hand_to_di(firm.bo)
+    expect firm.targets("team") == [firm.ann, firm.di]
+  })
+}
+
+test "the refusal names the newest such handover, and one that's purged no longer counts" {
+  with_roofers(firm => {
+    firm.set_team([firm.ann, firm.bo, firm.cy])
+    (anns, bos, cys) =
+      (firm.hand_to_di(firm.ann), firm.hand_to_di(firm.bo), firm.hand_to_di(firm.cy))
+    firm.expect_needed(anns, by: cys)
+    expect firm.team_after_restoring(bos) == [firm.bo, firm.di]
+    expect firm.admin.delete("/trash/{cys}").status() == 204
+    expect firm.team_after_restoring(anns) == [firm.ann, firm.bo]
+  })
+}
+
+test "a link that's already gone doesn't stop a restore, unless it has been made again" {
+  with_roofers(firm => {
+    (anns, bos) = (firm.hand_to_di(firm.ann), firm.hand_to_di(firm.bo))
+    firm.set_team([])
+    firm.set_team([firm.di])
+    firm.expect_needed(anns, by: bos)
+    firm.set_team([])
+    expect firm.team_after_restoring(anns) == [firm.ann]
+  })
+}
+
+test "an earlier handover that found the heir there doesn't stop a restore" {
+  with_roofers(firm => {
+    firm.set_team([firm.ann, firm.bo, firm.di])
+    _ = firm.hand_to_di(firm.bo)
+    expect firm.targets("team") == [firm.ann, firm.di]
+    firm.set_team([firm.ann])
+    anns = firm.hand_to_di(firm.ann)
+    expect firm.targets("team") == [firm.di]
+    expect firm.team_after_restoring(anns) == [firm.ann]
+  })
+}
+
+test "a handover is still the later one if the clock was set back before it" {
+  with_roofers(firm => {
+    anns = firm.hand_to_di(firm.ann)
+    kill()
+    move_clock(-24h)
+    start([])
+    firm.expect_needed(anns, by: firm.hand_to_di(firm.bo))
+  })
+}
+
+test "of a restore and a second handover to its heir, neither undoes the other" {
+  with_roofers(firm => {
+    anns = firm.hand_to_di(firm.ann)
+    statuses = simulate(only: [], () => tasks.map_index(2, turn => if turn == 0 {
+      firm.restore(anns).status()
+    } else {
+      firm.admin.delete("/records/{firm.bo}?hand_to={firm.di}").status()
+    }))
+
+    expect statuses == [200, 200] or statuses == [409, 200]
+    expect firm.targets("team") == if statuses[0] == 200 { [firm.ann, firm.di] } else { [firm.di] }
   })
 }
 

@@ -196,6 +196,16 @@ pub spec fn Group.adds(self, link: Link) -> Bool {
   }
 }
 
+// Whether this is a link to the heir that the source of a moved one had already.
+pub spec fn Group.found(self, link: Link) -> Bool {
+  @heir == link.target and any was: Link {
+    @moved.get(was) is some(move)
+      and move.had_heir
+      and was.source == link.source
+      and was.name == link.name
+  }
+}
+
 // The links to the heir that a handover adds, and that its restore removes.
 pub fn Group.added_links(self) -> List<Link> {
   claim every link: Link { result.has(link) == @adds(link) }

@@ -1,8 +1,12 @@
 import json
+import random
 import tasks
 import server/scenarios { Reply, kill, move_clock, start, stored_rows }
 import ./builders { Builders, with_builders }
 import ./roofers { Roofers, with_roofers }
+import ./schema
+import ./state { Record }
+import ./trash
 import ./scenes { links_body, put_link, refusal, set_targets, set_values }
 
 with scenarios
@@ -408,6 +412,40 @@ test "of a restore and a second handover to its heir, neither undoes the other" 
     expect statuses == [200, 200] or statuses == [409, 200]
     expect firm.targets("team") == if statuses[0] == 200 { [firm.ann, firm.di] } else { [firm.di] }
   })
+}
+
+// This is about the harm, and doesn't know which restores are refused.
+test "whatever is handed over or restored, someone has each place on the team" (seed: Int) {
+  var rng = random.new(seed), state = State {}
+  state.types.put("staff", schema.RecordType { fields: Map() })
+  state.link_types.put("team", schema.LinkType { from: "staff", to: "staff", on_delete: :clear })
+  for id in ["roof", "0", "1", "2", "3", "4"] {
+    state.records.put(id, Record { type_name: "staff", values: Map() })
+  }
+
+  places: List<Text> = ["0", "1", "2"]
+  state.add_links(places.map(target => Link { source: "roof", name: "team", target }))
+  stamp = trash.Stamp { by: "ann", at: Moment.epoch() }
+  for turn in 0..40 {
+    person = "{rng.below(5)}"
+    (if state.trash_entry_of(person) is some(entry) {
+      trash.restore(edit state, entry)
+    } else {
+      trash.delete(edit state, person, none, turn.zero_pad(2), stamp, heir: "{rng.below(5)}")
+    }) catch _ {}
+
+    team = Set.of(state.links_from("roof").map(link => copy link.target))
+    expect team == Set.of(places.map(place => holder_of(state, place)))
+  }
+
+  // There's always a way back.
+  for entry in state.trash.all().reversed().keys() { trash.restore(edit state, entry) }
+  expect state.links_from("roof").map(link => copy link.target) == places
+}
+
+fn holder_of(state: State, place: Text) -> Text {
+  entry = state.trash_entry_of(place) else return place
+  holder_of(state, state.entry(entry).group.heir else panic("every entry is a handover"))
 }
 
 // ## Races and failures

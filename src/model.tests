@@ -474,17 +474,47 @@ fn set_code(served: Served, edit model: Model, node: Node, code: Code?) {
   expect_if_valid(reply, 422, edit model, next)
 }
 
+data Need is Json { problem: Text, record: Text, link: Text?, other: Text?, trash_entry: Text? }
+
+// A later handover counts on a link if it moved the same source's same link to the same heir, and
+// didn't have to add it.
+fn needs(served: Served, model: Model, position: Size) -> List<Need> {
+  removed = model.trash[position].added.filter(edge => model.edges.has(edge))
+  removed.filter_map(edge => {
+    newest = try model.trash[position + 1..].last_where(later => {
+      later.heir == edge.target
+        and later.moved.has(Edge { ..edge, target: later.nodes[0] })
+        and not later.added.has(edge)
+    })
+
+    Step { source, link, target } = served.step(edge)
+    Need {
+      problem: "needed_by_handover",
+      record: source,
+      link,
+      other: target,
+      trash_entry: newest.id,
+    }
+  })
+}
+
 fn restore(served: Served, edit model: Model, position: Size) {
   var next = copy model
   bundle = next.trash.remove(position)
   next.live += bundle.nodes
   next.edges += bundle.edges
   next.edges.retain(edge => not bundle.added.has(edge))
+  needed = needs(served, model, position)
   reply = served.client.post("/trash/{bundle.id}/restore", "")
   if bundle.heir is some(heir) and not model.live.has(heir) {
     holder = model.trash.first_where(other => other.nodes.has(heir))
     expect reply.status() == 409 and reply.text_at("problems.0.other") == served.ids[heir]
     expect reply.text_at("problems.0.trash_entry") == holder?.id
+  } else if not needed.is_empty() {
+    expect reply.status() == 409 and reply.text_at("error") == "cannot_restore"
+    listed = json.decode<List<Need>>(reply.json_at("problems"))
+    expect same_items(listed.filter(need => need.problem == "needed_by_handover"), needed)
+    expect (listed.size == needed.size) == next.is_valid()
   } else {
     expect_if_valid(reply, 409, edit model, next)
   }
@@ -665,6 +695,15 @@ fn require_link(edit rng: random.Rng, model: Model, relation: Relation) -> List<
   actions + [:define_link(relation, rule)]
 }
 
+// Chance alone would seldom hand two of one record's targets to the same heir.
+fn hand_two_over(edit rng: random.Rng, model: Model, source: Node, heir: Node) -> List<Action> {
+  relation = pick<Relation>(edit rng, [:likes, :needs])
+  targets = model.live.filter(node => node != source and node != heir).last_items(2)
+  missing = targets.filter(target => not model.targets(source, relation).has(target))
+  missing.map(target => Action.toggle(Edge { source, relation, target }))
+    + targets.map(target => Action.delete(target, heir))
+}
+
 // Generated lists are mostly short and sparse, and missed planted bugs. So a run is a long walk,
 // weighted to keep most records live and linked.
 fn choose_actions(edit rng: random.Rng, model: Model) -> List<Action> {
@@ -679,7 +718,7 @@ fn choose_actions(edit rng: random.Rng, model: Model) -> List<Action> {
 
   code: Code? = if rng.below(3) == 0 { none } else { rng.below(node_count + 1) }
   heir = rng.below(node_count)
-  match rng.below(220) {
+  match rng.below(234) {
     0..=39 => [:toggle(Edge { source: node, relation, target: rng.below(node_count) })]
     40..=54 if rng.choice(model.edges) is some(edge) => [:toggle(edge)]
     55..=64 => [:set_code(node, code)]
@@ -708,6 +747,7 @@ fn choose_actions(edit rng: random.Rng, model: Model) -> List<Action> {
       names: List<Text> = ["code", "key", "owner"]  // The last is a link's too.
       [:rename_field(pick(edit rng, names + [model.field_name]), pick(edit rng, names))]
     }
+    177..=182 => hand_two_over(edit rng, model, node, heir)
     else => [:restore(node)]
   }
 }

@@ -28,6 +28,7 @@ None.
     name differs.
 15. A rename is saved whole or not at all, and one that's refused changes nothing.
 16. Once work that's within the limits has begun, nobody else's write or login makes it fail.
+17. A restore never removes a link that a later handover in the trash found there.
 
 ## Other rules
 - Everyone who's signed in sees and edits every record, and may restore anyone's deletion.
@@ -61,8 +62,7 @@ None.
   listed alone, with the deleted record in `record` and no `link`.
 - A restore is refused when a cleared or moved link can't come back, as when its source has no room
   left.
-- A link that a handover added goes with its restore, even if it was removed and made again meanwhile,
-  or a later handover to the same heir found it there.
+- A restore lists its `needed_by_handover` problems first, and then any others that it has.
 - A handover's `too_many_sources` is listed for each link that it would add to the heir. A preview
   lists its problems even when there's a blocker too, and the blocker isn't one of them.
 - The trash keeps an entry until it's purged.

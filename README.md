@@ -93,6 +93,14 @@ Its restore puts the moved links back, and removes those that the handover added
 keeps every other. While the heir is in the trash, the restore is refused, and the heir's entry can't
 be purged. Purging a handover leaves the heir's links as they are.
 
+A restore gets 409 `cannot_restore` if it would remove a link that a later handover, still in the
+trash, found there. That's one that moved the same source's same link to the same heir, with `had_heir`
+true. Each such link is a problem `needed_by_handover`, with its source in `record`, the `link`, the
+heir in `other`, and the newest such entry in `trash_entry`. The way through is to restore that entry
+first, or else to purge it or to take the heir off that link. Nothing else protects a link. If it's
+already gone, or the later entries were purged, the restore goes ahead. A link that an editor removed
+and made again goes with the restore too, unless a later handover found it.
+
 **An entry in the trash** says who made the deletion, by the member's id in `deleted_by` and their name
 in `deleted_by_name`. It has a `deleted_count`, a `cleared_count` and a `moved_count`, and the heir's
 id in `handed_to`, which is null for a plain deletion. `GET /trash/:id` also lists the `moved` links,
@@ -151,6 +159,8 @@ The proofs leave out four things:
   has the same kind and each link the same two types. A restore may still have to wait for another
   entry's restore, a unique value, room on a link or a looser definition. That entries never wait for
   each other in a circle isn't proved.
+- **A restore never removes a link that a later handover in the trash found there.** "Later" goes by
+  the entries' ids. That the store gives those out in order is only tested.
 - **Only an administrator changes definitions or purges the trash.** The proof leaves out a change to
   just the order of a type's fields.
 - **A request that's refused for stray input never reaches its route,** so it changes nothing.
@@ -176,11 +186,12 @@ The proofs leave out four things:
   it then points at the heir, by the same link. No link changes but those, and the ones to and from
   the chosen record.
 - **A restore puts back all of its records and links, or changes nothing.** It removes the links that
-  its handover added to the heir, even one that an editor has since made again or a later handover
-  counted on. It touches nothing else. It's refused only if there's no such entry, its heir isn't
-  live, or putting it back would leave a record or a link that doesn't fit.
+  its handover added to the heir, even one that an editor has since made again. It touches nothing
+  else. It's refused only if there's no such entry, its heir isn't live, a later handover found one of
+  the links that it would remove, or putting it back would leave a record or a link that doesn't fit.
 - **A deletion or a handover can be undone straight away.** If nothing has changed since, its restore
-  isn't refused, and leaves every record and link as it was before.
+  isn't refused, and leaves every record and link as it was before. The proof takes it that a new
+  entry's id comes after all the others.
 - **A purge drops its own entry and nothing else.** It's refused exactly when there's no such entry,
   or another entry needs one of its records, as its heir or for a link.
 - **Changing a definition by `PUT`, or removing one, edits no record, link or entry.**

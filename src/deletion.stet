@@ -218,6 +218,18 @@ pub fn Group.added_links(self) -> List<Link> {
   })
 }
 
+// The links to the heir that a handover counts on, since it had no need to add them.
+pub fn Group.found_links(self) -> List<Link> {
+  claim every link: Link { result.has(link) == @found(link) }
+
+  heir = @heir else return []
+  @moved.filter_map((link, move) => if move.had_heir {
+    Link { ..link, target: heir }
+  } else {
+    none
+  })
+}
+
 spec fn Group.step_after(self, first: Link?, steps: [Link]) -> Link? {
   last = steps.last() else return first
   @reasons.get(last.target)?.link

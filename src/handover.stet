@@ -193,6 +193,23 @@ proof fn only_moves_can_misfit(before: State, after: State, group: Group, heir: 
   if moves_fit { stays_valid(before, after) }
 }
 
+// Whether the entry's restore would remove a link that a later handover counts on.
+pub spec fn is_relied_on(state: State, entry_id: Str, group: Group) -> Bool {
+  any link: Link {
+    group.adds(link) and state.has_link(link) and state.is_found_after(link, entry_id)
+  }
+}
+
+pub fn needed_links(state: State, entry_id: Str, group: Group) -> List<Problem> {
+  claim result.is_empty() == not is_relied_on(state, entry_id, group)
+
+  group.added_links().filter_map(link => {
+    if not state.links.has(link) { return none }
+    trash_entry = try state.newest_finder(link, entry_id)
+    Problem { ..fit.about(link, :needed_by_handover), trash_entry }
+  })
+}
+
 // A restore waits for the heir even if no link moved. An heir that came back afterwards could bring
 // with it the links that the restore has to remove.
 pub fn missing_heir(state: State, group: Group) -> List<Problem> {

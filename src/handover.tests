@@ -288,7 +288,7 @@ test "a restore waits for a moved link's source, and for an heir that got no lin
   })
 }
 
-test "two handovers to one heir are undone oldest first, with 2,000 more projects" {
+test "two handovers to one heir are undone newest first, with 2,000 more projects" {
   set_time_limit(5m)
   with_builders(firm => {
     more = List.filled_by(2_000, n => firm.add_project("P{n}", lead: firm.ann))
@@ -298,9 +298,10 @@ test "two handovers to one heir are undone oldest first, with 2,000 more project
     expect first.int_at("moved_count") == 2_004 and second.int_at("moved_count") == 1
     expect firm.targets(firm.wall, "team") == [firm.di]
 
-    expect firm.restore(first.text_at("id")).status() == 200
-    expect firm.targets(firm.wall, "team") == [firm.ann]
-    expect firm.restore(second.text_at("id")).status() == 200 and firm.snapshot() == before
+    expect refusal(firm.restore(first.text_at("id"))) == "409 needed_by_handover"
+    expect firm.restore(second.text_at("id")).status() == 200
+    expect firm.targets(firm.wall, "team") == [firm.cy, firm.di]
+    expect firm.restore(first.text_at("id")).status() == 200 and firm.snapshot() == before
     expect more.all(id => firm.targets(id, "lead") == [firm.ann])
   })
 }

@@ -16,6 +16,7 @@ pub type Fault =
   | too_many_sources
   | blocks
   | needed_for_restore
+  | needed_by_handover
 
 // `other` is the record that `record` points at, or that holds its value.
 pub data Problem {
@@ -24,7 +25,7 @@ pub data Problem {
   field: Text? = none,
   link: Text? = none,
   other: Text? = none,
-  trash_entry: Text? = none,  // the one that holds a missing record, or needs this one
+  trash_entry: Text? = none,  // the one that holds a missing record, or needs this record or link
 }
 
 pub Problem is Json

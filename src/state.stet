@@ -69,6 +69,7 @@ pub LinkIndexes is store.Indexes<Link, ()> {
 pub data TrashIndexes {
   record: store.Index<Text>,
   needed_record: store.Index<Text>,
+  found_link: store.Index<Link>,
   // The definitions that an entry uses.
   type_name: store.Index<Text>,
   field: store.Index<(Text, Text)>,
@@ -79,6 +80,10 @@ pub TrashIndexes is store.Indexes<Text, Entry> {
   fn add_keys(edit self, _id: Text, entry: Entry) {
     claim every id: Text {
       @needed_record.has(id) == (old @needed_record.has(id) or entry.needs(id))
+    }
+
+    claim every link: Link {
+      @found_link.has(link) == (old @found_link.has(link) or entry.group.found(link))
     }
 
     claim every _, record in entry.records {
@@ -99,7 +104,16 @@ pub TrashIndexes is store.Indexes<Text, Entry> {
     for link in entry.group.links() { @link_name.add(link.name) }
     prove every link in entry.group.links() { @link_name.has(link.name) }
     for id in entry.needed_records() { @needed_record.add(id) }
+    add_each(edit @found_link, entry.group.found_links())
   }
+}
+
+fn add_each(edit index: store.Index<Link>, links: [Link]) {
+  claim every link: Link {
+    index.has(link) == ((old index).has(link) or links.has(link))
+  }
+
+  for link in links { index.add(link) }
 }
 
 // `records` and `links` have only what's live.
@@ -248,6 +262,14 @@ pub fn State.remove_links(edit self, links: [Link]) {
 // Returns the id of the entry that holds a deleted record.
 pub fn State.trash_entry_of(self, record_id: Str) -> Text? {
   @trash.all_with_key(it => it.record, record_id).keys().first()
+}
+
+// Returns the newest handover in the trash that found this link there, if it's later than the
+// entry.
+pub fn State.newest_finder(self, link: Link, entry_id: Str) -> Text? {
+  claim (result is not none) == @is_found_after(link, entry_id)
+
+  @trash.all_with_key(it => it.found_link, link).keys().last_where(id => id > entry_id)
 }
 
 pub fn State.uses_type(self, name: Str) -> Bool {

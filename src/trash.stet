@@ -178,9 +178,11 @@ pub fn restore(edit state: State, entry_id: Str) {
   claim if succeeds { state.trash.row(entry_id) is none }
   claim keeps_definitions(old state, state) and keeps_other_entries(old state, state, entry_id)
 
-  // It's refused only if the heir isn't live, or putting the entry back would break a definition.
+  // It's refused only if a later handover counts on a link that it would remove, the heir isn't
+  // live, or putting the entry back would break a definition.
   claim if fails and (old state).trash.row(entry_id) is some(entry) {
-    every after: State { not is_valid_restore(entry, old state, after) }
+    handover.is_relied_on(old state, entry_id, entry.group)
+      or every after: State { not is_valid_restore(entry, old state, after) }
   }
 
   entry = error.found(state.trash.get(entry_id))
@@ -197,7 +199,8 @@ pub fn restore(edit state: State, entry_id: Str) {
 
   // The heir's own restore may settle other problems, so until then they'd only mislead.
   refuse_if_any(handover.missing_heir(draft, entry.group), :cannot_restore)
-  refuse_if_any(conflicts(draft, entry), :cannot_restore)
+  needed = handover.needed_links(state, entry_id, entry.group)
+  refuse_if_any(needed + conflicts(draft, entry), :cannot_restore)
   state = draft
   proof if is_valid(old state) { stays_valid(old state, state) }
 }
@@ -251,6 +254,7 @@ fn record_conflicts(draft: State, records: Map<Text, Record>) -> List<Problem> {
 }
 
 // Nothing calls this. It states that a deletion can always be undone straight away, and exactly.
+// The store's ids only go up, so a new entry's is the last.
 pub fn delete_and_restore(
   edit state: State,
   root: Str,
@@ -258,7 +262,8 @@ pub fn delete_and_restore(
   deleted: Stamp,
   heir: Text?,
 ) {
-  claim if is_valid(old state) { succeeds }
+  spec is_last = every id: Text { (old state).trash.row(id) is none or id < entry_id }
+  claim if is_valid(old state) and is_last { succeeds }
   claim if succeeds {
     every id: Text {
       identical(state.records.row(id), (old state).records.row(id))

@@ -29,10 +29,13 @@ None.
 15. A rename is saved whole or not at all, and one that's refused changes nothing.
 16. Once work that's within the limits has begun, nobody else's write or login makes it fail.
 17. A restore never removes a link that a later handover in the trash found there.
+18. A removed administrator can do nothing, and one administrator always remains.
 
 ## Other rules
 - Everyone who's signed in sees and edits every record, and may restore anyone's deletion.
 - Editors are trusted, and have no quota.
+- Administrators whom an earlier version added count as added first, in the order of the machine's clock
+  at the time. Later ones are numbered, so the clock doesn't matter.
 - A name is up to 64 lower-case letters, digits and underscores, and begins with a letter. No two
   links share a name, even on different types, and a link's two types never change.
 - A link's targets are a set, shown oldest first. A record may point at itself.

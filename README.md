@@ -30,13 +30,21 @@ entry=$(api DELETE "/records/$acme?fingerprint=$fingerprint" | field id)
 api POST /trash/$entry/restore
 ```
 
+**To replace an administrator,** restart with a new `ADMIN_NAME` and `ADMIN_PASSWORD`, which adds
+another. Log in as them, find the old one in `GET /members`, and remove them by `DELETE /members/:id`.
+Their password and tokens stop working at once. Editors whom they added stay, so look through those
+too. An administrator may remove one who was added before them, and gets 403 `outranked` for themselves
+or a later one. `ADMIN_PASSWORD` counts only when its name is new, which means that no member has it
+and no earlier start has used it. So a restart never changes a password, for which there's
+`POST /password`, nor brings back an administrator who was removed.
+
 ## Routes
 
 | Route | Who | What it does |
 |-|-|-|
 | `POST /login`, `GET /healthz` | anyone | Logging in takes `name` and `password`, and returns a bearer `token` |
 | `POST /logout`, `POST /password` | editor | A new password takes `old_password` and `password` |
-| `GET`, `POST /members`, `DELETE /members/:id` | admin | Lists members, and adds (`name`, `password`) or removes an editor |
+| `GET`, `POST /members`, `DELETE /members/:id` | admin | Lists members, adds an editor (`name`, `password`), or removes an editor or an earlier administrator |
 | `GET /definitions` | editor | Every type and link |
 | `PUT`, `DELETE /types/:name` | admin | Defines, replaces or removes a type |
 | `PUT`, `DELETE /links/:name` | admin | The same for a link |
@@ -224,6 +232,7 @@ problem exactly when there is one. The rest of these checks is only tested.
 - That long work succeeds whoever else writes or logs in, and how long those wait. test/long_*.stet
   send every kind of write beside each kind of long work, and slow/long_work.stet, which is run by
   hand, has the largest. src/work.tests checks which writes count as small.
+- That a removed administrator is shut out, and that one always remains (src/api/accounts.tests).
 - The largest group, which test/run.stet deletes and restores on the built server, and wide links:
   test/wide_link.stet takes one target off 10,002, and empties 63,000. That a restore's cost for each
   record doesn't grow with other links, types or records (src/trash.tests). The largest

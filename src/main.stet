@@ -52,7 +52,13 @@ pub fn main() {
   with saved_state.Store =
         database.open(saved_state.Options { max_change_bytes: limits.max_change_bytes }),
       turns.Door = semaphore.Semaphore.new(1) {
-    members.add_admin_from_env("ADMIN_NAME", "ADMIN_PASSWORD", database, admin_role)
+    members.add_admin_from_env_with(
+      "ADMIN_NAME",
+      "ADMIN_PASSWORD",
+      database,
+      admin_role,
+      (draft, admin) => { draft.state.number_admin(admin.id) },
+    )
     cores.each(config.core_count(port), _ => {
       http.serve(
         host,

@@ -125,9 +125,19 @@ pub type State {
   pub trash: store.Table<Text, Entry, store.InMemory, TrashIndexes> = store.Table(),
   // A purge names its entry here, so that the rules can tell it from a change that loses one.
   pub last_purged: store.Table<Text, (), store.Unsaved> = store.Table(),
+  // Administrators are numbered from 1 as they're added, and keep their row when they're removed.
+  // A member's id won't do for that, since it goes back if the clock does.
+  pub admin_numbers: store.Table<Text, Int> = store.Table(),
 }
 
 pub State is store.Tables
+
+pub fn State.number_admin(edit self, id: Str) {
+  @admin_numbers.insert(id, @admin_numbers.size() + 1)
+}
+
+// Sorts administrators by when they were added. Those from before they were numbered come first.
+pub fn State.admin_place(self, id: Str) -> (Int, Text) { (@admin_numbers.get(id) else 0, id) }
 
 pub fn State.type_of(self, record: Record) -> RecordType {
   @types.get(record.type_name) else panic("a type isn't removed while it has records")
@@ -395,7 +405,7 @@ pub State is saved_state.Stored {
   // Routes refuse a bad request with their own reply. These are for the day that one forgets to.
   fn rules(before: State, after: State, edit tx: Tx) {
     // A new table won't compile until it's listed here.
-    State { types, link_types, records, links, trash: _, last_purged: _ } = after
+    State { types, link_types, records, links, trash: _, last_purged: _, admin_numbers: _ } = after
 
     same_definitions = types.all_changes(before.types, (_, _, _) => false)
       and link_types.all_changes(before.link_types, (_, _, _) => false)

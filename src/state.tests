@@ -185,3 +185,10 @@ test "a rename may change just that field's name in an entry" {
     })
   }) == lost
 }
+
+test "administrators whom an earlier version added come first, in the order of their ids" {
+  var state = State {}
+  for id in ["m2", "m1"] { state.number_admin(id) }
+  ids: List<Text> = ["m1", "m2", "m4", "m3"]
+  expect ids.sorted_by(id => state.admin_place(id)) == ["m3", "m4", "m2", "m1"]
+}

@@ -5,14 +5,14 @@ import server/http { Anyone, NoLimit, Request, Response, SignedIn, Staff }
 import server/members { Member }
 import server/verbs { Verbs }
 import /src/limits
-import /src/state { database }
+import /src/state { admin_role, database }
 import ./turns
 
 pub fn add_routes(edit router: http.Router<Text>) {
   router.read("GET /members", list_members)
   router.with(limits.patient, group => {
     group.write("POST /logout", log_out)
-    group.write("DELETE /members/:id", remove_editor)
+    group.write("DELETE /members/:id", remove_member)
   })
 
   // These hash a password.
@@ -59,10 +59,15 @@ fn add_editor(caller: Staff<Text>, request: Request, editor: NewEditor) -> Respo
   })
 }
 
-// Records belong to the company, so an editor's work stays when they go.
-fn remove_editor(caller: Staff<Text>, request: Request, id: Str) -> Response {
-  turns.write(request, caller, :few_rows, (_, tx) => {
-    members.remove_account(edit tx, id, members.as_staff(caller), database)
+// Records belong to the company, so a member's work stays when they go.
+fn remove_member(caller: Staff<Text>, request: Request, id: Str) -> Response {
+  turns.write(request, caller, :few_rows, (state, tx) => {
+    // `as_staff` covers only editors. The newest administrator is earlier than nobody, and remains.
+    is_earlier = tx.members.get(id) is some(member)
+      and member.role >= admin_role
+      and state.admin_place(member.id) < state.admin_place(tx.user_id)
+    permission = if is_earlier { members.allowed_by_app() } else { members.as_staff(caller) }
+    members.remove_account(edit tx, id, permission, database)
     http.empty(204)
   })
 }

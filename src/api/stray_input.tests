@@ -64,6 +64,30 @@ test "an edit refuses If-Match" {
   })
 }
 
+test "a write that's meant only to create, or only for an old record, is refused" {
+  with_roofers(firm => {
+    before = stored_rows()
+    for (client, status) in [(firm.admin, 400), (anonymous(), 401)] {
+      put = put_link(
+        client.with_header("If-None-Match", "*"),
+        "lead",
+        "project",
+        "staff",
+        "cascade",
+      )
+      deleted = client.with_header("If-Unmodified-Since", "Sat, 01 Jan 2000 00:00:00 GMT")
+        .delete("/records/{firm.cy}")
+      expect [put, deleted].all(
+        reply => reply.status() == status and (status == 401 or is_stray(reply))
+      )
+    }
+
+    expect stored_rows() == before
+    expect firm.admin.get("/definitions").text_at("links.lead.on_delete") == "block"
+    expect firm.admin.get("/records/{firm.cy}").status() == 200
+  })
+}
+
 test "stray input is refused ahead of a 404, but not by the health check" {
   with_roofers(firm => {
     expect is_stray(firm.admin.delete("/trash/nothing?dry_run=1"))

@@ -98,13 +98,16 @@ test "stray input is refused ahead of a 404, but not by the health check" {
 test "logging in and out ignore stray input, and other routes ignore the rest of a request" {
   with_roofers(firm => {
     path = "/records/{firm.roof}"
-    expect firm.editor.with_header("If-Match", `"x"`).call("GET", path, `{}`).status() == 200
+    (name, value) = (each(conditions), each(`"x"`, "*", "Sat, 01 Jan 2000 00:00:00 GMT"))
+    careful = firm.editor.with_header(name, value)
+    expect careful.call("GET", path, `{}`).status() == 200
+    expect careful.get("/definitions").status() == 200
     expect firm.editor.with_header("X-Dry-Run", "1").patch("{path}?", `{}`).status() == 200
     expect firm.editor.get("/nowhere?t=1").status() == 404
 
-    stranger = anonymous().with_header("If-Match", `"x"`)
+    stranger = anonymous().with_header(name, value)
     expect stranger.post("/login?t=1", `{"name":"eve","password":"eve password"}`).status() == 200
-    expect firm.editor.with_header("If-Match", `"x"`).post("/logout?t=1", `{}`).status() == 204
+    expect careful.post("/logout?t=1", `{}`).status() == 204
   })
 }
 
@@ -129,7 +132,10 @@ fn Route.takes_name(self, name: Str) -> Bool {
   }
 }
 
-type Stray = query(Text) | body(Text) | if_match(Text)
+// HTTP's other two conditions, If-Modified-Since and If-Range, mean nothing on a write.
+const conditions: List<Text> = ["If-Match", "If-None-Match", "if-unmodified-since"]
+
+type Stray = query(Text) | body(Text) | condition(Text, Text)
 
 fn Route.strays(self, made_up: Str) -> List<Stray> {
   var strays = List<Stray>()
@@ -138,7 +144,17 @@ fn Route.strays(self, made_up: Str) -> List<Stray> {
   }
 
   strays += [:query("dry_run"), :query("limit=1&fingerprint=1"), :query("limit=none&dry_run=")]
-  if @method != "GET" { strays += [:if_match(`"x"`), :if_match("*"), :if_match(" ")] }
+  if @method != "GET" {
+    values: List<Text> = [
+      `"x"`,
+      "*",
+      " ",
+      "Sat, 01 Jan 2000 00:00:00 GMT",
+      made_up.percent_encode(),
+    ]
+    for name in conditions { strays += values.map(value => Stray.condition(name, value)) }
+  }
+
   if @method == "DELETE" or @pattern.ends_with("/restore") {
     strays += [:body(`{}`), :body(" {made_up}")]
   }
@@ -150,7 +166,7 @@ fn Stray.send(self, client: TestClient, method: Str, path: Str) -> Reply {
   match self {
     :query(query) => client.call(method, "{path}?{query}", "")
     :body(body) => client.call(method, path, body)
-    :if_match(tag) => client.with_header("If-Match", tag).call(method, path, "")
+    :condition(name, value) => client.with_header(name, value).call(method, path, "")
   }
 }
 

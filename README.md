@@ -62,8 +62,9 @@ The administrator is an editor too. A list of records, links or deletions takes 
 which is the last page's `next`. A write that repeats an `idempotency-key` header is done only once.
 
 **Stray input** gets 400 `stray_input`, and changes nothing. That's a name in the query that the route
-doesn't take, a body on a write that takes none, or `If-Match` on any write. It comes after 401 and
-403, and before 404. Only the health check, logging in and logging out ignore it.
+doesn't take, a body on a write that takes none, or `If-Match`, `If-None-Match` or
+`If-Unmodified-Since` on any write, whatever its value. It comes after 401 and 403, and before 404. Only
+the health check, logging in and logging out ignore it.
 
 **A field** has a `kind` (`text`, `number`, `boolean` or `date`), and may be `required` or `unique`.
 

@@ -2,7 +2,7 @@
 // as of a dry run, a condition or a filter, so going ahead without it could do harm.
 import error
 import url
-import server/http { Arrived, OrderSteps, Response }
+import server/http { Arrived, OrderSteps, Request, Response }
 import /src/limits
 
 table takes_query_name(route: Str, name: Str) -> Bool {
@@ -23,6 +23,12 @@ table takes_body(route: Str) -> Bool {
   "POST /types/:name/records"              => true
   "PATCH /records/:id"                     => true
   _                                        => false
+}
+
+fn has_condition(request: Request) -> Bool {
+  request.header_bytes("if-match") is not none
+    or request.header_bytes("if-none-match") is not none
+    or request.header_bytes("if-unmodified-since") is not none
 }
 
 // Every request but the health check passes through this on the way to its route.
@@ -46,8 +52,8 @@ pub Strict is http.Order<Text> {
       if not arrived.body().is_empty() { fail stray("This route takes no body.") }
     }
 
-    if found.writes and arrived.request().header_bytes("if-match") is not none {
-      fail stray("A write doesn't take If-Match.")
+    if found.writes and has_condition(arrived.request()) {
+      fail stray("A write doesn't take If-Match, If-None-Match or If-Unmodified-Since.")
     }
 
     (_, query) = arrived.request().target().cut('?')

@@ -150,7 +150,7 @@ fn Route.strays(self, made_up: Str) -> List<Stray> {
       "*",
       " ",
       "Sat, 01 Jan 2000 00:00:00 GMT",
-      made_up.percent_encode(),
+      " {made_up.percent_encode()}",  // The test client sends no header for an empty value.
     ]
     for name in conditions { strays += values.map(value => Stray.condition(name, value)) }
   }

@@ -62,7 +62,7 @@ test "a type is defined, replaced, and kept through a crash" with scenarios {
 test "a malformed type is refused" with scenarios {
   with_server(() => {
     admin = log_in("admin")
-    expect admin.put("/types/Tag", `{"fields":{}}`).status() == 404
+    expect admin.put("/types/Tag", `{"fields":{}}`).status() == 400
     for fields in [
       `{"Word":{"kind":"text"}}`,
       `{"word":{"kind":"color"}}`,

@@ -1,4 +1,4 @@
-import server/scenarios
+import server/scenarios { Reply, anonymous, stored_rows }
 import /src/company { with_company }
 import /src/scenes
 
@@ -34,5 +34,36 @@ test "a field keeps its kind while the trash has values in it" {
     expect scenes.put_type(company.admin, "project", fields).text_at("error") == "in_use"
     expect company.admin.delete("/trash/{entry}").status() == 204
     expect scenes.put_type(company.admin, "project", fields).status() == 200
+  })
+}
+
+// ## Bad names
+
+const good_link = `{"from":"project","to":"customer","on_delete":"clear"}`
+
+fn gives_rule_for_names(reply: Reply) -> Bool {
+  reply.status() == 400
+    and reply.text_at("error") == "bad_request"
+    and reply.text_at("message").contains("lower-case")
+}
+
+test "a bad name for a type, a link or a renamed field gets the rule for names" {
+  with_company(company => {
+    admin = company.admin
+    before = stored_rows()
+    for (path, body) in [("/types/Customer", `{"fields":{}}`), ("/links/billed-to", good_link)] {
+      expect gives_rule_for_names(admin.put(path, body))
+      expect anonymous().put(path, body).status() == 401
+      expect company.editor.put(path, body).status() == 403
+      expect admin.put("{path}?force=1", body).text_at("error") == "stray_input"
+    }
+
+    for (type_name, from) in [("customer", "Fax"), ("Customer", "name")] {
+      expect gives_rule_for_names(scenes.rename(admin, type_name, from, "Phone"))
+      expect scenes.rename(admin, type_name, from, "phone").status() == 404
+    }
+
+    expect admin.delete("/types/Customer").status() == 404
+    expect stored_rows() == before
   })
 }

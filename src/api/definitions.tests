@@ -1,4 +1,4 @@
-import server/scenarios { Reply, anonymous, stored_rows }
+import server/scenarios { Reply, anonymous, fill_in_path, served_routes, stored_rows }
 import /src/company { with_company }
 import /src/scenes
 
@@ -64,6 +64,37 @@ test "a bad name for a type, a link or a renamed field gets the rule for names" 
     }
 
     expect admin.delete("/types/Customer").status() == 404
+    expect stored_rows() == before
+  })
+}
+
+// This finds the routes by itself. A name that's being given is bad input, and any other isn't
+// found.
+test "every route tells a name that can't be given from one that isn't there" (made_up: Text) {
+  set_time_limit(5m)
+  with_company(company => {
+    admin = company.admin
+    before = stored_rows()
+
+    // The library refuses a path that has a slash or a control character in a name.
+    odd = made_up.bytes.filter(byte => byte >= ' ' and byte != 127 and byte != '/' and byte != '\\')
+    spoiled =
+      each("Z{odd.percent_encode()}", "z{odd.percent_encode()}-", "2nd", "_z", "z".repeat(65))
+    for (method, pattern) in served_routes() {
+      if not pattern.contains(":name") { continue }
+      for path in fill_in_path(pattern, [spoiled, "name"]).filter(path => path.contains(spoiled)) {
+        if method == "PUT" {
+          body = if pattern.starts_with("/links") { good_link } else { `{"fields":{}}` }
+          expect gives_rule_for_names(admin.put(path, body))
+        } else if pattern.ends_with("/rename") {
+          expect gives_rule_for_names(admin.post(path, `{"to":"Phone"}`))
+          expect admin.post(path, `{"to":"phone"}`).status() == 404
+        } else {
+          expect admin.call(method, path, if method == "POST" { `{}` } else { "" }).status() == 404
+        }
+      }
+    }
+
     expect stored_rows() == before
   })
 }

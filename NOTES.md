@@ -54,8 +54,11 @@ None.
 - A rename reaches the records in the trash too, so that rules 4, 6 and 10 still hold. A restore
   brings each value back under the name that its field has that day, even if another field has since
   been given the old one.
+- A bad name in the path of a `PUT` gets 400 `bad_request`, with the rule for names. A fault in the
+  body is reported first. In any other path, a bad name gets 404.
 - A rename's 400 depends on the body alone, so it comes before the 404 for a type or a field that
-  doesn't exist. Then come `name_taken` and `too_large`. A field's own name is never refused.
+  doesn't exist or has a bad name. Then come `name_taken` and `too_large`. A field's own name is never
+  refused.
 - A type, a link or a field can't be removed, nor a field's kind changed, while the trash uses it.
 - A restore has to fit that day's definitions, such as a field that has since become required. The
   administrator can loosen one to let it through.

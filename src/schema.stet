@@ -1,10 +1,20 @@
 // The definitions that an administrator writes.
+import error
 import json { Json }
 import ./values { Kind }
 
 pub type Name = Text
   where is_name(it),
     "must be 1 to 64 lower-case letters, digits or underscores, and begin with a letter"
+
+// Refuses a bad name that came from a path, in the words that a body's gets.
+pub fn check_name(name: Str) {
+  _ = error.check_field(
+    "name",
+    Name.of(name),
+    "must be 1 to 64 lower-case letters, digits or underscores, and begin with a letter",
+  )
+}
 
 fn is_name(text: Str) -> Bool {
   1 <= text.size <= 64

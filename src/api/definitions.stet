@@ -4,7 +4,7 @@ import server/http { Request, Response, SignedIn, Staff }
 import server/verbs { Verbs }
 import /src/definitions
 import /src/renaming { Rename }
-import /src/schema { LinkType, Name, RecordType }
+import /src/schema { LinkType, Name, RecordType, check_name }
 import /src/state { database }
 import ./turns
 
@@ -30,7 +30,9 @@ fn show_definitions(_: SignedIn<Text>, request: Request) -> Definitions {
   })
 }
 
-fn put_type(caller: Staff<Text>, request: Request, name: Name, definition: RecordType) -> Response {
+// A PUT takes its name as a `Str`, since a path that doesn't fit a `Name` gets 404.
+fn put_type(caller: Staff<Text>, request: Request, name: Str, definition: RecordType) -> Response {
+  check_name(name)
   turns.write(request, caller, :defining_type(name), (state, _) => {
     is_new = not state.types.has(name)
     definitions.put_type(edit state, name, definition)
@@ -41,9 +43,10 @@ fn put_type(caller: Staff<Text>, request: Request, name: Name, definition: Recor
 fn put_link_type(
   caller: Staff<Text>,
   request: Request,
-  name: Name,
+  name: Str,
   definition: LinkType,
 ) -> Response {
+  check_name(name)
   turns.write(request, caller, :defining_link(name, definition.from), (state, _) => {
     is_new = not state.link_types.has(name)
     definitions.put_link_type(edit state, name, definition)
@@ -53,12 +56,13 @@ fn put_link_type(
 
 data NewName is Json { to: Name }
 
+// Inputs are read in this order, so a bad `to` is refused ahead of a bad name in the path.
 fn rename_field(
   caller: Staff<Text>,
   request: Request,
+  new: NewName,
   name: Name,
   field: Name,
-  new: NewName,
 ) -> Response {
   turns.write(request, caller, :renaming(name, field), (state, _) => {
     rename = Rename { type_name: name, from: field, to: new.to }

@@ -76,14 +76,16 @@ test "every route tells a name that can't be given from one that isn't there" (m
     admin = company.admin
     before = stored_rows()
 
-    // The library refuses a path that has a slash or a control character in a name.
-    odd = made_up.bytes.filter(byte => byte >= ' ' and byte != 127 and byte != '/' and byte != '\\')
+    // The library refuses a path that these make ambiguous, before it looks for a route.
+    odd = made_up.bytes.filter(byte => byte >= ' ' and byte is not 127 | '/' | '\\' | ';')
     spoiled =
       each("Z{odd.percent_encode()}", "z{odd.percent_encode()}-", "2nd", "_z", "z".repeat(65))
     for (method, pattern) in served_routes() {
       if not pattern.contains(":name") { continue }
       for path in fill_in_path(pattern, [spoiled, "name"]).filter(path => path.contains(spoiled)) {
-        if method == "PUT" {
+        if path.size > 4_096 {
+          expect admin.call(method, path, "").status() == 414
+        } else if method == "PUT" {
           body = if pattern.starts_with("/links") { good_link } else { `{"fields":{}}` }
           expect gives_rule_for_names(admin.put(path, body))
         } else if pattern.ends_with("/rename") {

@@ -356,6 +356,27 @@ test "a restore is refused while a later handover counts on a link that it would
   })
 }
 
+test "a link that a later handover counts on is listed ahead of a restore's other problems" {
+  with_roofers(firm => {
+    expect scenes.put_type(firm.admin, "staff", `{"name":{"kind":"text","unique":true}}`).status()
+      == 200
+    (anns, bos) = (firm.hand_to_di(firm.ann), firm.hand_to_di(firm.bo))
+    rival = scenes.post_record(firm.editor, "staff", `{"name":"Ann"}`).text_at("id")
+    refused = firm.restore(anns)
+    expect code(refused) == "409 cannot_restore"
+    expect problems_of(refused) == [
+      Problem {
+        problem: :needed_by_handover,
+        record: firm.roof,
+        link: "team",
+        other: firm.di,
+        trash_entry: bos,
+      },
+      Problem { problem: :value_taken, record: firm.ann, field: "name", other: rival },
+    ]
+  })
+}
+
 test "the refusal names the newest such handover, and one that's purged no longer counts" {
   with_roofers(firm => {
     firm.set_team([firm.ann, firm.bo, firm.cy])

@@ -1,4 +1,4 @@
-import server/scenarios { Reply, anonymous, fill_in_path, served_routes, stored_rows }
+import server/scenarios { Reply, anonymous, fill_in_path, kill, served_routes, start, stored_rows }
 import /src/company { with_company }
 import /src/scenes
 
@@ -37,6 +37,25 @@ test "a field keeps its kind while the trash has values in it" {
   })
 }
 
+test "a new order of fields outlasts a crash, and decides the labels in the trash too" {
+  scenes.with_server(() => {
+    admin = scenes.log_in("admin")
+    (code, memo) = (`"code":{"kind":"text"}`, `"memo":{"kind":"text"}`)
+    expect scenes.put_type(admin, "invoice", "\{{code},{memo}}").status() == 201
+    ids = [0, 1].map(
+      _ => scenes.post_record(admin, "invoice", `{"code":"A1","memo":"Late"}`).text_at("id")
+    )
+    deleted = admin.delete("/records/{ids[0]}")
+    expect deleted.text_at("label") == "A1"
+    expect scenes.put_type(admin, "invoice", "\{{memo},{code}}").status() == 200
+
+    kill()
+    start([])
+    expect admin.get("/records/{ids[1]}").json_at("values") == `{"memo":"Late","code":"A1"}`
+    expect admin.get("/trash/{deleted.text_at("id")}").text_at("label") == "Late"
+  })
+}
+
 // ## Bad names
 
 const good_link = `{"from":"project","to":"customer","on_delete":"clear"}`
@@ -65,6 +84,18 @@ test "a bad name for a type, a link or a renamed field gets the rule for names" 
 
     expect admin.delete("/types/Customer").status() == 404
     expect stored_rows() == before
+  })
+}
+
+test "a bad name in a type's body is reported ahead of one in its path" {
+  scenes.with_server(() => {
+    admin = scenes.log_in("admin")
+    for (field, reported) in [("Name", "fields.Name"), ("name", "name")] {
+      reply = scenes.put_type(admin, "Customer", "\{\"{field}\":\{\"kind\":\"text\"}}")
+      expect gives_rule_for_names(reply) and reply.text_at("field") == reported
+    }
+
+    expect admin.get("/definitions").json_at("types") == `{}`
   })
 }
 

@@ -68,6 +68,23 @@ test "a long chain is cut, and goes on in another entry" {
   })
 }
 
+test "a label is the start of the first text that has a value, even an empty one" {
+  with_company(company => {
+    fields = `{"total":{"kind":"number"},"code":{"kind":"text"},"memo":{"kind":"text"}}`
+    expect scenes.put_type(company.admin, "invoice", fields).status() == 200
+    expect company.admin.delete("/links/bills").status() == 204
+    for (values, label) in [
+      (`{"total":1}`, "null"),
+      (`{"memo":"Late"}`, `"Late"`),
+      (`{"code":"","memo":"Late"}`, `""`),
+      ("\{\"code\":\"x{"é".repeat(50)}\"}", json.quote("x{"é".repeat(39)}")),
+    ] {
+      id = scenes.post_record(company.editor, "invoice", values).text_at("id")
+      expect company.preview(id).json_at("deleted.0.label") == label
+    }
+  })
+}
+
 // ## Deleting
 
 test "a deletion sends its preview's group to the trash, and clears the links to it" {

@@ -1,5 +1,5 @@
 import tasks
-import server/scenarios { TestClient }
+import server/scenarios { Reply, TestClient }
 import /src/scenes { log_in, new_editor, post_record, put_type, refusal, set_values, with_server }
 
 with scenarios
@@ -50,6 +50,26 @@ test "records are listed in pages, oldest first" {
   })
 }
 
+test "a page has 50 records unless it asks for 1 to 200, and a wrong `from` gives the first" {
+  with_invoices((_, ann) => {
+    ids = List.filled_by(51, _ => post_record(ann, "invoice", `{"code":"A1"}`).text_at("id"))
+    path = "/types/invoice/records"
+    first = ann.get(path)
+    expect ids_in(first) == ids[..50] and ann.get("{path}?from=nonsense").body == first.body
+    last = ann.get("{path}?from={first.text_at("next")}")
+    expect ids_in(last) == ids[50..] and last.json_at("next") == "null"
+    expect ids_in(ann.get("{path}?limit=200")) == ids
+    for limit in [0, 201] {
+      reply = ann.get("{path}?limit={limit}")
+      expect reply.status() == 400 and reply.text_at("error") == "bad_request"
+    }
+  })
+}
+
+fn ids_in(page: Reply) -> List<Text> {
+  List.filled_by(page.int_at("records.size"), at => page.text_at("records.{at}.id"))
+}
+
 test "a type can only change in ways that its records fit" {
   with_invoices((admin, ann) => {
     _ = post_record(ann, "invoice", `{"code":"A1"}`)
@@ -81,6 +101,22 @@ test "a unique value has one holder, until that record lets it go" {
     expect post_record(ann, "quote", `{"code":"A1"}`).status() == 201
 
     expect post_record(ann, "invoice", `{"total":1.50}`).status() == 201
+  })
+}
+
+test "unique texts have to match exactly, and an empty one is a value like any other" {
+  with_invoices((admin, ann) => {
+    fields = `{"name":{"kind":"text","required":true,"unique":true}}`
+    expect put_type(admin, "customer", fields).status() == 201
+    created = ["Acme", "acme", "Acme ", ""].map(
+      name => post_record(ann, "customer", "\{\"name\":\"{name}\"}")
+    )
+    expect created.all(reply => reply.status() == 201)
+
+    clash = post_record(ann, "customer", `{"name":""}`)
+    expect refusal(clash) == "422 value_taken"
+    expect clash.text_at("problems.0.other") == created[3].text_at("id")
+    expect ann.get("/records/{clash.text_at("problems.0.record")}").status() == 404
   })
 }
 

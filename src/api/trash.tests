@@ -114,6 +114,20 @@ test "only an administrator purges an entry, and then it's gone for good" {
   })
 }
 
+test "a creation that's repeated after a purge gets its first reply, and makes no record" {
+  with_company(company => {
+    careful = company.editor.with_header("idempotency-key", "once")
+    before = company.snapshot()
+    first = scenes.post_record(careful, "customer", `{"name":"Bolt"}`)
+    id = first.text_at("id")
+    expect company.admin.delete("/trash/{company.trash(id)}").status() == 204
+
+    repeated = scenes.post_record(careful, "customer", `{"name":"Bolt"}`)
+    expect first.status() == 201 and repeated.status() == 201 and repeated.body == first.body
+    expect company.editor.get("/records/{id}").status() == 404 and company.snapshot() == before
+  })
+}
+
 test "a purge can't strand an older entry" {
   with_company(company => {
     older = company.trash(company.roof)

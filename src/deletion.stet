@@ -4,8 +4,8 @@ import codec
 import error
 import json
 import sha256
+import ./budget { Budget }
 import ./handover
-import ./limits
 import ./schema { OnDelete }
 import ./state { Link, State }
 
@@ -65,8 +65,18 @@ pub fn checked_plan(state: State, root: Str, heir: Text?) -> Plan {
   if not state.records.has(root) { fail error.not_found() }
   if heir is some(id) { handover.check_heir(state, root, id) }
   planned = plan(state, root, heir)
-  limits.check_size(state, planned)
+  check_size(state, planned, budget.for_deletion)
   planned
+}
+
+pub fn check_size(state: State, planned: Plan, most: Budget) {
+  if not most.covers_plan(state, planned) {
+    fail error.new(
+      422,
+      "This would affect too much at once. Delete it in parts.",
+      code: "too_large",
+    )
+  }
 }
 
 pub fn plan(state: State, root: Str, heir: Text? = none) -> Plan {

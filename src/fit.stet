@@ -27,7 +27,7 @@ pub fn record_problems(state: State, id: Str, record: Record) -> List<Problem> {
 }
 
 // An empty link fits unless it's required. Leaving those out keeps a restore's work in proportion
-// to what limits.stet counts, however many links the type has.
+// to what budget.stet counts, however many links the type has.
 fn link_names_to_count(state: State, id: Str, type_name: Str) -> List<Text> {
   claim every name in result { state.link_types.row(name)?.from == type_name }
   claim every name: Text {

@@ -23,7 +23,7 @@ import ./state { admin_role, database }
 
 fn add_routes(edit router: http.Router<Text>) {
   accounts.add_routes(edit router)
-  router.with(limits.large_work, group => {
+  router.with(limits.for_data_routes, group => {
     definitions.add_routes(edit group)
     records.add_routes(edit group)
     deleting.add_routes(edit group)

@@ -2,7 +2,7 @@
 // definition. So do those in the trash, or a restore would lose a value or put it in the wrong
 // field.
 import error
-import ./limits { Limits }
+import ./budget { Budget }
 import ./renamed { is_renamed, is_renamed_entry, is_renamed_record, keeps_places, moves_key }
 import ./schema { Name, RecordType }
 import ./state { Record, State }
@@ -14,7 +14,7 @@ pub data Rename { type_name: Text, from: Text, to: Name }
 pub fn rename_field(
   edit state: State,
   rename: Rename,
-  most: Limits = limits.for_rename,
+  most: Budget = budget.for_rename,
 ) -> RecordType {
   claim if fails or rename.to == rename.from { identical(state, old state) }
   claim if succeeds and rename.to != rename.from { is_renamed(rename, old state, state) }
@@ -53,8 +53,8 @@ pub fn rename_field(
   definition
 }
 
-fn Rename.is_within(self, state: State, most: Limits) -> Bool {
-  limits.can_rewrite(state, @live_ids(state), state.entries_using_field(@type_name, @from), most)
+fn Rename.is_within(self, state: State, most: Budget) -> Bool {
+  most.covers_rewrite(state, @live_ids(state), state.entries_using_field(@type_name, @from))
 }
 
 fn Rename.live_ids(self, state: State) -> List<Text> {

@@ -1,9 +1,9 @@
 // Moving a group of records to the trash, and from there back or away for good.
 import error
+import ./budget
 import ./deletion { Group }
 import ./fit
 import ./handover
-import ./limits
 import ./losses
 import ./problems { Problem, max_listed, refuse_if_any }
 import ./restorable { stays_restorable, strands_nothing }
@@ -50,7 +50,7 @@ pub fn delete(
       and (heir is not some(id) or handover.can_inherit(old state, root, id))
       and planned.blockers.is_empty()
       and (heir is none or handover.conflicts(old state, planned.group).is_empty())
-      and limits.is_within(old state, planned, limits.Limits {})
+      and budget.for_deletion.covers_plan(old state, planned)
       and (fingerprint is not some(expected) or expected == planned.group.fingerprint()))
 
   // Just the planned records go, with just the links that touch them.

@@ -1,4 +1,4 @@
-// limits.stet counts a group's records, links and values. If the cost of its restore grew with
+// budget.stet counts a group's records, links and values. If the cost of its restore grew with
 // anything else, a group could go to the trash and not come back. These tests measure that cost in
 // bytes allocated, which unlike time is the same on every run.
 import sim

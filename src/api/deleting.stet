@@ -3,9 +3,9 @@ import format
 import json { Json }
 import server/http { Request, Response, SignedIn }
 import server/verbs { Verbs }
+import /src/budget
 import /src/deletion { Group }
 import /src/handover
-import /src/limits
 import /src/problems { Problem }
 import /src/state { Link, State, database }
 import /src/trash { Stamp }
@@ -46,7 +46,7 @@ fn preview_of(state: State, id: Str, heir: Text?) -> Preview {
   claim succeeds
     == (state.records.row(id) is not none
       and (heir is not some(other) or handover.can_inherit(state, id, other))
-      and limits.is_within(state, planned, limits.Limits {}))
+      and budget.for_deletion.covers_plan(state, planned))
   claim if succeeds {
     result.can_delete == (planned.blockers.is_empty() and result.problems.is_empty())
       and result.problems == handover.conflicts(state, planned.group)

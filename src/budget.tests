@@ -1,7 +1,14 @@
+import error
+import ./deletion { check_size }
 import ./renaming { Rename, rename_field }
 import ./schema { Field, LinkType, RecordType }
 import ./trash
 import ./state { Link, Record }
+
+// Each of these is tight in one way only.
+fn rows(count: Int) -> Budget { Budget { ..for_deletion, rows: count } }
+
+fn value_bytes(count: Int) -> Budget { Budget { ..for_deletion, value_bytes: count } }
 
 test "a deletion may reach each limit, but not pass it" {
   var state = State {}
@@ -15,12 +22,9 @@ test "a deletion may reach each limit, but not pass it" {
 
   state.links.put(Link { source: "b", name: "parent", target: "a" }, ())
   plan = deletion.plan(state, "a")
-  check_size(state, plan, Limits { max_rows: 3, max_value_bytes: 210 })
-  expect check_size(state, plan, Limits { max_rows: 2 }) fails error.Error { status: 422, .. }
-  expect check_size(state, plan, Limits { max_value_bytes: 209 }) fails error.Error {
-    status: 422,
-    ..,
-  }
+  check_size(state, plan, Budget { rows: 3, value_bytes: 210 })
+  expect check_size(state, plan, rows(2)) fails error.Error { status: 422, .. }
+  expect check_size(state, plan, value_bytes(209)) fails error.Error { status: 422, .. }
 }
 
 test "a link into the group counts, and so does a value that isn't a text" {
@@ -36,9 +40,9 @@ test "a link into the group counts, and so does a value that isn't a text" {
 
   state.links.put(Link { source: "b", name: "likes", target: "a" }, ())
   plan = deletion.plan(state, "a")
-  expect is_within(state, plan, Limits { max_rows: 2, max_value_bytes: 202 })
-  expect not is_within(state, plan, Limits { max_rows: 1 })
-  expect not is_within(state, plan, Limits { max_value_bytes: 201 })
+  expect Budget { rows: 2, value_bytes: 202 }.covers_plan(state, plan)
+  expect not rows(1).covers_plan(state, plan)
+  expect not value_bytes(201).covers_plan(state, plan)
 }
 
 test "a moved link counts once, whether or not its source has the heir" {
@@ -54,8 +58,8 @@ test "a moved link counts once, whether or not its source has the heir" {
   }
 
   plan = deletion.plan(state, "a", "heir")
-  expect is_within(state, plan, Limits { max_rows: 2 })
-  expect not is_within(state, plan, Limits { max_rows: 1 })
+  expect rows(2).covers_plan(state, plan)
+  expect not rows(1).covers_plan(state, plan)
 }
 
 // The tag "a" is live, and "b" is in the trash with a note that points at it. Each of the three has
@@ -86,17 +90,16 @@ fn tags_to_rename() -> State {
 test "a rename counts the live records that have a value, and all of each entry that has one" {
   var state = tags_to_rename()
   rename = Rename { type_name: "tag", from: "word", to: "term" }
-  for most in [Limits { max_rows: 3 }, Limits { max_value_bytes: 314 }] {
+  for most in [rows(3), value_bytes(314)] {
     expect rename_field(edit state, rename, most) fails error.Error { status: 422, .. }
   }
 
-  expect rename_field(edit state, rename, Limits { max_rows: 4, max_value_bytes: 315 }).fields
-      .keys()
+  expect rename_field(edit state, rename, Budget { rows: 4, value_bytes: 315 }).fields.keys()
     == ["term"]
 }
 
 test "a field of any size may keep its own name" {
   var state = tags_to_rename()
   same = Rename { type_name: "tag", from: "word", to: "word" }
-  expect rename_field(edit state, same, Limits { max_rows: 0 }).fields.keys() == ["word"]
+  expect rename_field(edit state, same, rows(0)).fields.keys() == ["word"]
 }

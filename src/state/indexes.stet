@@ -89,6 +89,8 @@ pub TrashIndexes is store.Indexes<Text, Entry> {
   }
 }
 
+// This loop is a function of its own for the proof's sake. Inside `add_keys`, it would need an
+// invariant to say that it leaves each of the other indexes alone.
 fn add_each(edit index: store.Index<Link>, links: [Link]) {
   claim every link: Link {
     index.has(link) == ((old index).has(link) or links.has(link))

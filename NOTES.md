@@ -14,7 +14,7 @@ None.
    whichever version put them in the trash. Straight after a handover it's never refused, and leaves
    every record and link as it was before.
 5. A restore takes from the heir only the links that its handover added, and never one that a later
-   handover in the trash found there.
+   handover in the trash reused, which means that it found the link there.
 6. Live records always fit their definitions: no unique value is held twice, and no link has more or
    fewer records than it allows.
 7. Nothing that was deleted is lost until an administrator purges it: no record, value or link, and

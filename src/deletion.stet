@@ -13,8 +13,8 @@ import ./state { Link, State }
 // none for the root itself.
 pub data Reason { link: Link?, depth: Size }
 
-// `had_heir` says that a moved link's source already had the heir on that link, and so gained
-// nothing.
+// `had_heir` says that a moved link's source already had the heir on that link, which the handover
+// then reuses.
 pub data Move { had_heir: Bool }
 
 // All that goes to the trash together.
@@ -194,50 +194,6 @@ pub fn Group.links(self) -> List<Link> {
 
 pub spec fn Group.has_link(self, link: Link) -> Bool {
   @own_links.has(link) or @cleared.has(link) or @moved.has(link)
-}
-
-// Whether this is a link to the heir, in place of a moved one whose source didn't have it.
-pub spec fn Group.adds(self, link: Link) -> Bool {
-  @heir == link.target and any was: Link {
-    @moved.get(was) is some(move)
-      and not move.had_heir
-      and was.source == link.source
-      and was.name == link.name
-  }
-}
-
-// Whether this is a link to the heir that the source of a moved one had already.
-pub spec fn Group.found(self, link: Link) -> Bool {
-  @heir == link.target and any was: Link {
-    @moved.get(was) is some(move)
-      and move.had_heir
-      and was.source == link.source
-      and was.name == link.name
-  }
-}
-
-// The links to the heir that a handover adds, and that its restore removes.
-pub fn Group.added_links(self) -> List<Link> {
-  claim every link: Link { result.has(link) == @adds(link) }
-
-  heir = @heir else return []
-  @moved.filter_map((link, move) => if move.had_heir {
-    none
-  } else {
-    Link { ..link, target: heir }
-  })
-}
-
-// The links to the heir that a handover counts on, since it had no need to add them.
-pub fn Group.found_links(self) -> List<Link> {
-  claim every link: Link { result.has(link) == @found(link) }
-
-  heir = @heir else return []
-  @moved.filter_map((link, move) => if move.had_heir {
-    Link { ..link, target: heir }
-  } else {
-    none
-  })
 }
 
 spec fn Group.step_after(self, first: Link?, steps: [Link]) -> Link? {

@@ -1,4 +1,5 @@
-// Works out a deletion that hands the links to its record to another one, the heir.
+// A handover is a deletion that hands the links to its record to another one, the heir. This has
+// its plan, the links to the heir that it leaves, and what those mean for its restore.
 import error
 import ./deletion { Group, Move, Plan, Reason, does, on_delete }
 import ./fit
@@ -6,6 +7,8 @@ import ./problems { Problem, max_listed }
 import ./state { Link, State }
 import ./staying_valid { stays_valid }
 import ./validity { count_fits, is_valid, link_fits }
+
+// ## The plan
 
 pub spec fn can_inherit(state: State, root: Str, heir: Str) -> Bool {
   heir != root
@@ -122,17 +125,6 @@ pub spec fn is_unblocked(state: State, group: Group, heir: Text) -> Bool {
     and every link: Link { not blocks(state, link, group.root, heir) }
 }
 
-// Going by `had_heir` is the same as going by the links that were there.
-pub proof fn adds_what_is_missing(state: State, group: Group, heir: Text) {
-  require is_planned(state, group, heir)
-  claim every link: Link {
-    group.adds(link)
-      == (link.target == heir
-        and not state.has_link(link)
-        and group.moved.has(Link { ..link, target: group.root }))
-  }
-}
-
 // What wouldn't fit once the links had moved. The heir may have too many sources, and a source that
 // already had the heir may have too few targets.
 pub fn conflicts(state: State, group: Group) -> List<Problem> {
@@ -147,7 +139,7 @@ pub fn conflicts(state: State, group: Group) -> List<Problem> {
 
   heir = group.heir else return []
 
-  added = group.added_links()
+  added = added_links(group)
   var draft = copy state
 
   // allow(lost-edit): this is a dry run, which a preview makes too.
@@ -181,7 +173,7 @@ proof fn only_moves_can_misfit(before: State, after: State, group: Group, heir: 
   require is_handed_over(before, after, group.root, heir)
 
   spec moves_fit = (every link: Link {
-    if group.adds(link) { link_fits(after, link) }
+    if adds(group, link) { link_fits(after, link) }
   })
     and every link: Link {
       if group.moved.has(link) { count_fits(after, link.source, link.name) }
@@ -193,19 +185,88 @@ proof fn only_moves_can_misfit(before: State, after: State, group: Group, heir: 
   if moves_fit { stays_valid(before, after) }
 }
 
-// Whether the entry's restore would remove a link that a later handover counts on.
-pub spec fn is_relied_on(state: State, entry_id: Str, group: Group) -> Bool {
-  any link: Link {
-    group.adds(link) and state.has_link(link) and state.is_found_after(link, entry_id)
+// ## The links to the heir
+
+// For each link that moves, its source ends up with one to the heir. The handover *adds* that link,
+// and its restore removes it. Or, if the source had it already, the handover *reuses* it.
+pub spec fn adds(group: Group, link: Link) -> Bool { takes_over(group, link, had_heir: false) }
+
+pub spec fn reuses(group: Group, link: Link) -> Bool { takes_over(group, link, had_heir: true) }
+
+spec fn takes_over(group: Group, link: Link, had_heir: Bool) -> Bool {
+  group.heir == link.target and any was: Link {
+    group.moved.get(was) is some(move)
+      and move.had_heir == had_heir
+      and was.source == link.source
+      and was.name == link.name
   }
 }
 
-pub fn needed_links(state: State, entry_id: Str, group: Group) -> List<Problem> {
-  claim result.is_empty() == not is_relied_on(state, entry_id, group)
+pub fn added_links(group: Group) -> List<Link> {
+  claim every link: Link { result.has(link) == adds(group, link) }
 
-  group.added_links().filter_map(link => {
+  links_to_heir(group, had_heir: false)
+}
+
+pub fn reused_links(group: Group) -> List<Link> {
+  claim every link: Link { result.has(link) == reuses(group, link) }
+
+  links_to_heir(group, had_heir: true)
+}
+
+fn links_to_heir(group: Group, had_heir: Bool) -> List<Link> {
+  claim every link: Link { result.has(link) == takes_over(group, link, had_heir) }
+
+  heir = group.heir else return []
+  group.moved.filter_map((link, move) => if move.had_heir == had_heir {
+    Link { ..link, target: heir }
+  } else {
+    none
+  })
+}
+
+// Going by `had_heir` is the same as going by the links that were there.
+pub proof fn adds_what_is_missing(state: State, group: Group, heir: Text) {
+  require is_planned(state, group, heir)
+  claim every link: Link {
+    adds(group, link)
+      == (link.target == heir
+        and not state.has_link(link)
+        and group.moved.has(Link { ..link, target: group.root }))
+  }
+}
+
+// ## What stops its restore
+
+// Whether a handover in the trash reuses this link, and is later than the entry. Entries' ids are
+// in the order that they were made.
+pub spec fn is_reused_after(state: State, link: Link, entry_id: Str) -> Bool {
+  any later_id: Text {
+    later_id > entry_id and state.trash.row(later_id) is some(later) and reuses(later.group, link)
+  }
+}
+
+// Returns the newest such handover's entry.
+fn last_reuse_after(state: State, link: Link, entry_id: Str) -> Text? {
+  claim (result is not none) == is_reused_after(state, link, entry_id)
+
+  state.trash.all_with_key(it => it.reused_link, link).keys().last_where(id => id > entry_id)
+}
+
+// Whether the entry's restore would remove a link that a later handover reuses.
+pub spec fn removes_reused_link(state: State, entry_id: Str, group: Group) -> Bool {
+  any link: Link {
+    adds(group, link) and state.has_link(link) and is_reused_after(state, link, entry_id)
+  }
+}
+
+// Replies call each of these `needed_by_handover`.
+pub fn reuse_problems(state: State, entry_id: Str, group: Group) -> List<Problem> {
+  claim result.is_empty() == not removes_reused_link(state, entry_id, group)
+
+  added_links(group).filter_map(link => {
     if not state.links.has(link) { return none }
-    trash_entry = try state.newest_finder(link, entry_id)
+    trash_entry = try last_reuse_after(state, link, entry_id)
     Problem { ..fit.about(link, :needed_by_handover), trash_entry }
   })
 }

@@ -323,7 +323,7 @@ fn Roofers.team_after_restoring(self, entry: Str) -> List<Text> {
   @targets("team")
 }
 
-fn Roofers.expect_needed(self, entry: Str, by: Str) {
+fn Roofers.expect_reused(self, entry: Str, by: Str) {
   before = stored_rows()
   refused = @restore(entry)
   expect code(refused) == "409 cannot_restore" and stored_rows() == before
@@ -338,7 +338,7 @@ fn Roofers.expect_needed(self, entry: Str, by: Str) {
       .finish()
 }
 
-test "a restore is refused while a later handover counts on a link that it would remove" {
+test "a restore is refused while a later handover reuses a link that it would remove" {
   with_roofers(firm => {
     (anns, bos) = (firm.hand_to_di(firm.ann), firm.hand_to_di(firm.bo))
     if each(false, true) {
@@ -346,7 +346,7 @@ test "a restore is refused while a later handover counts on a link that it would
       start([])
     }
 
-    firm.expect_needed(anns, by: bos)
+    firm.expect_reused(anns, by: bos)
     expect firm.targets("team") == [firm.di]
     expect firm.editor.get("/trash").int_at("entries.size") == 2
     expect firm.team_after_restoring(bos) == [firm.bo, firm.di]
@@ -356,7 +356,7 @@ test "a restore is refused while a later handover counts on a link that it would
   })
 }
 
-test "a link that a later handover counts on is listed ahead of a restore's other problems" {
+test "a link that a later handover reuses is listed ahead of a restore's other problems" {
   with_roofers(firm => {
     expect scenes.put_type(firm.admin, "staff", `{"name":{"kind":"text","unique":true}}`).status()
       == 200
@@ -382,7 +382,7 @@ test "the refusal names the newest such handover, and one that's purged no longe
     firm.set_team([firm.ann, firm.bo, firm.cy])
     (anns, bos, cys) =
       (firm.hand_to_di(firm.ann), firm.hand_to_di(firm.bo), firm.hand_to_di(firm.cy))
-    firm.expect_needed(anns, by: cys)
+    firm.expect_reused(anns, by: cys)
     expect firm.team_after_restoring(bos) == [firm.bo, firm.di]
     expect firm.admin.delete("/trash/{cys}").status() == 204
     expect firm.team_after_restoring(anns) == [firm.ann, firm.bo]
@@ -394,13 +394,13 @@ test "a link that's already gone doesn't stop a restore, unless it has been made
     (anns, bos) = (firm.hand_to_di(firm.ann), firm.hand_to_di(firm.bo))
     firm.set_team([])
     firm.set_team([firm.di])
-    firm.expect_needed(anns, by: bos)
+    firm.expect_reused(anns, by: bos)
     firm.set_team([])
     expect firm.team_after_restoring(anns) == [firm.ann]
   })
 }
 
-test "an earlier handover that found the heir there doesn't stop a restore" {
+test "an earlier handover that reused the link doesn't stop a restore" {
   with_roofers(firm => {
     firm.set_team([firm.ann, firm.bo, firm.di])
     _ = firm.hand_to_di(firm.bo)
@@ -418,7 +418,7 @@ test "a handover is still the later one if the clock was set back before it" {
     kill()
     move_clock(-24h)
     start([])
-    firm.expect_needed(anns, by: firm.hand_to_di(firm.bo))
+    firm.expect_reused(anns, by: firm.hand_to_di(firm.bo))
   })
 }
 

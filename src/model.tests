@@ -474,11 +474,11 @@ fn set_code(served: Served, edit model: Model, node: Node, code: Code?) {
   expect_if_valid(reply, 422, edit model, next)
 }
 
-data Need is Json { problem: Text, record: Text, link: Text?, other: Text?, trash_entry: Text? }
+data Reuse is Json { problem: Text, record: Text, link: Text?, other: Text?, trash_entry: Text? }
 
-// A later handover counts on a link if it moved the same source's same link to the same heir, and
+// A later handover reuses a link if it moved the same source's same link to the same heir, and
 // didn't have to add it.
-fn needs(served: Served, model: Model, position: Size) -> List<Need> {
+fn reuses(served: Served, model: Model, position: Size) -> List<Reuse> {
   removed = model.trash[position].added.filter(edge => model.edges.has(edge))
   removed.filter_map(edge => {
     newest = try model.trash[position + 1..].last_where(later => {
@@ -488,7 +488,7 @@ fn needs(served: Served, model: Model, position: Size) -> List<Need> {
     })
 
     Step { source, link, target } = served.step(edge)
-    Need {
+    Reuse {
       problem: "needed_by_handover",
       record: source,
       link,
@@ -504,17 +504,17 @@ fn restore(served: Served, edit model: Model, position: Size) {
   next.live += bundle.nodes
   next.edges += bundle.edges
   next.edges.retain(edge => not bundle.added.has(edge))
-  needed = needs(served, model, position)
+  reused = reuses(served, model, position)
   reply = served.client.post("/trash/{bundle.id}/restore", "")
   if bundle.heir is some(heir) and not model.live.has(heir) {
     holder = model.trash.first_where(other => other.nodes.has(heir))
     expect reply.status() == 409 and reply.text_at("problems.0.other") == served.ids[heir]
     expect reply.text_at("problems.0.trash_entry") == holder?.id
-  } else if not needed.is_empty() {
+  } else if not reused.is_empty() {
     expect reply.status() == 409 and reply.text_at("error") == "cannot_restore"
-    listed = json.decode<List<Need>>(reply.json_at("problems"))
-    expect same_items(listed.filter(need => need.problem == "needed_by_handover"), needed)
-    expect (listed.size == needed.size) == next.is_valid()
+    listed = json.decode<List<Reuse>>(reply.json_at("problems"))
+    expect same_items(listed.filter(item => item.problem == "needed_by_handover"), reused)
+    expect (listed.size == reused.size) == next.is_valid()
   } else {
     expect_if_valid(reply, 409, edit model, next)
   }

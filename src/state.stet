@@ -5,6 +5,7 @@ import json { Json }
 import server/saved_state { Tx }
 import server/store
 import ./fit
+import ./handover
 import ./losses
 import ./restorable
 import ./schema { LinkType, Name, RecordType }

@@ -98,7 +98,7 @@ pub fn delete(
 
   records = take_records(edit state, group.reasons.keys())
   state.remove_links(group.links())
-  state.add_links(group.added_links())
+  state.add_links(handover.added_links(group))
   state.trash.insert(entry_id, Entry { group, records, deleted })
   proof if heir is some(id) {
     handover.adds_what_is_missing(old state, planned.group, id)
@@ -148,7 +148,8 @@ pub spec fn is_put_back(entry: Entry, before: State, after: State) -> Bool {
   })
     and every link: Link {
       after.has_link(link)
-        == (entry.has_link(link) or (before.has_link(link) and not entry.group.adds(link)))
+        == (entry.has_link(link)
+          or (before.has_link(link) and not handover.adds(entry.group, link)))
     }
 }
 
@@ -178,10 +179,10 @@ pub fn restore(edit state: State, entry_id: Str) {
   claim if succeeds { state.trash.row(entry_id) is none }
   claim keeps_definitions(old state, state) and keeps_other_entries(old state, state, entry_id)
 
-  // It's refused only if a later handover counts on a link that it would remove, the heir isn't
+  // It's refused only if a later handover reuses a link that it would remove, the heir isn't
   // live, or putting the entry back would break a definition.
   claim if fails and (old state).trash.row(entry_id) is some(entry) {
-    handover.is_relied_on(old state, entry_id, entry.group)
+    handover.removes_reused_link(old state, entry_id, entry.group)
       or every after: State { not is_valid_restore(entry, old state, after) }
   }
 
@@ -189,7 +190,7 @@ pub fn restore(edit state: State, entry_id: Str) {
   var draft = copy state
   draft.trash.remove(entry_id)
   put_records(edit draft, entry.records)
-  draft.remove_links(entry.group.added_links())
+  draft.remove_links(handover.added_links(entry.group))
   draft.add_links(entry.group.links())
   prove every after: State {
     if is_valid_restore(entry, state, after) { is_valid(draft) }
@@ -199,8 +200,8 @@ pub fn restore(edit state: State, entry_id: Str) {
 
   // The heir's own restore may settle other problems, so until then they'd only mislead.
   refuse_if_any(handover.missing_heir(draft, entry.group), :cannot_restore)
-  needed = handover.needed_links(state, entry_id, entry.group)
-  refuse_if_any(needed + conflicts(draft, entry), :cannot_restore)
+  reused = handover.reuse_problems(state, entry_id, entry.group)
+  refuse_if_any(reused + conflicts(draft, entry), :cannot_restore)
   state = draft
   proof if is_valid(old state) { stays_valid(old state, state) }
 }

@@ -50,7 +50,7 @@ pub LinkIndexes is store.Indexes<Link, ()> {
 pub data TrashIndexes {
   record: store.Index<Text>,
   needed_record: store.Index<Text>,
-  found_link: store.Index<Link>,
+  reused_link: store.Index<Link>,
   // The definitions that an entry uses.
   type_name: store.Index<Text>,
   field: store.Index<(Text, Text)>,
@@ -64,7 +64,7 @@ pub TrashIndexes is store.Indexes<Text, Entry> {
     }
 
     claim every link: Link {
-      @found_link.has(link) == (old @found_link.has(link) or entry.group.found(link))
+      @reused_link.has(link) == (old @reused_link.has(link) or handover.reuses(entry.group, link))
     }
 
     claim every _, record in entry.records {
@@ -85,7 +85,7 @@ pub TrashIndexes is store.Indexes<Text, Entry> {
     for link in entry.group.links() { @link_name.add(link.name) }
     prove every link in entry.group.links() { @link_name.has(link.name) }
     for id in entry.needed_records() { @needed_record.add(id) }
-    add_each(edit @found_link, entry.group.found_links())
+    add_each(edit @reused_link, handover.reused_links(entry.group))
   }
 }
 

@@ -15,7 +15,7 @@ pub proof fn new_state_is_intact() { claim State {}.is_intact() }
 pub spec fn State.keeps_rules(self, before: State) -> Bool {
   @obeys_on_delete(before)
     and @keeps_types_of_links(before)
-    and @keeps_found_links(before)
+    and @keeps_reused_links(before)
     and losses.loses_nothing(before, self)
     and if validity.is_valid(before) {
       validity.is_valid(self)
@@ -56,21 +56,13 @@ spec fn State.keeps_types_of_links(self, before: State) -> Bool {
   }
 }
 
-// Whether a handover in the trash found this link there, and is later than the entry. Entries' ids
-// are in the order that they were made.
-pub spec fn State.is_found_after(self, link: Link, entry_id: Str) -> Bool {
-  any later_id: Text {
-    later_id > entry_id and @trash.row(later_id) is some(later) and later.group.found(link)
-  }
-}
-
-// No change that takes an entry out of the trash removes a link that a later handover counts on.
-spec fn State.keeps_found_links(self, before: State) -> Bool {
+// No change that takes an entry out of the trash removes a link that a later handover reuses.
+spec fn State.keeps_reused_links(self, before: State) -> Bool {
   every entry_id: Text, link: Link {
     if before.trash.row(entry_id) is not none
         and @trash.row(entry_id) is none
         and before.has_link(link)
-        and before.is_found_after(link, entry_id) {
+        and handover.is_reused_after(before, link, entry_id) {
       @has_link(link)
     }
   }

@@ -128,14 +128,6 @@ pub fn State.trash_entry_of(self, record_id: Str) -> Text? {
   @trash.all_with_key(it => it.record, record_id).keys().first()
 }
 
-// Returns the newest handover in the trash that found this link there, if it's later than the
-// entry.
-pub fn State.newest_finder(self, link: Link, entry_id: Str) -> Text? {
-  claim (result is not none) == @is_found_after(link, entry_id)
-
-  @trash.all_with_key(it => it.found_link, link).keys().last_where(id => id > entry_id)
-}
-
 pub fn State.uses_type(self, name: Str) -> Bool {
   claim result or every id: Text { @records.row(id)?.type_name != name }
   claim result or every entry_id: Text {

@@ -7,13 +7,11 @@ pub type Name = Text
   where is_name(it),
     "must be 1 to 64 lower-case letters, digits or underscores, and begin with a letter"
 
-// Refuses a bad name that came from a path, in the words that a body's gets.
+// Refuses a bad name that came from a path. It's read as a body's would be, to get the same words.
 pub fn check_name(name: Str) {
-  _ = error.check_field(
-    "name",
-    Name.of(name),
-    "must be 1 to 64 lower-case letters, digits or underscores, and begin with a letter",
-  )
+  _ = json.decode<Name>(json.quote(name)) catch e {
+    fail error.with_field(error.new_with_cause(400, e.reason_as_sentence(), :invalid), "name")
+  }
 }
 
 fn is_name(text: Str) -> Bool {

@@ -2,6 +2,7 @@
 // the indexes, the queries, the order of administrators, and the wording of the rules that are
 // proved.
 import json { Json }
+import server/members { Member }
 import server/saved_state { Tx }
 import server/store
 import ./fit

@@ -5,7 +5,7 @@ import server/http { Anyone, NoLimit, Request, Response, SignedIn, Staff }
 import server/members { Member }
 import server/verbs { Verbs }
 import /src/limits
-import /src/state { admin_role, database }
+import /src/state { State, database }
 import ./turns
 
 pub fn add_routes(edit router: http.Router<Text>) {
@@ -62,12 +62,17 @@ fn add_editor(caller: Staff<Text>, request: Request, editor: NewEditor) -> Respo
 // Records belong to the company, so a member's work stays when they go.
 fn remove_member(caller: Staff<Text>, request: Request, id: Str) -> Response {
   turns.write(request, caller, :few_rows, (state, tx) => {
-    // `as_staff` covers only editors. The newest administrator is earlier than nobody, and remains.
-    is_earlier = tx.members.get(id) is some(member)
-      and member.role >= admin_role
-      and state.admin_place(member.id) < state.admin_place(tx.user_id)
-    permission = if is_earlier { members.allowed_by_app() } else { members.as_staff(caller) }
+    permission = permission_to_remove(state, caller, tx.members.get(id))
     members.remove_account(edit tx, id, permission, database)
     http.empty(204)
   })
+}
+
+// `as_staff` covers only editors, and refuses anyone else as `outranked`.
+fn permission_to_remove(state: State, caller: Staff<Text>, member: Member?) -> members.Permission {
+  if member is some(other) and state.is_earlier_admin(other, than: caller.id) {
+    members.allowed_by_app()
+  } else {
+    members.as_staff(caller)
+  }
 }

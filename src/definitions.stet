@@ -1,4 +1,5 @@
-// Changing definitions. No change ever edits a record: one that the records don't fit is refused.
+// Defining, replacing and removing types and links. None of these edits a record: a definition that
+// the records don't fit is refused. Renaming a field does edit them, and is in renaming.stet.
 // A failure leaves edits behind, which the store's change discards.
 import error
 import ./fit

@@ -1,6 +1,6 @@
 // Checks that a change loses nothing that was deleted. It looks only at the rows before and after,
 // so it doesn't depend on how the change was made.
-import ./renamed
+import ./renaming_proof
 import ./renaming { Rename }
 import ./state { Link, State }
 import ./trash { Entry }
@@ -105,7 +105,7 @@ pub spec fn loses_nothing(before: State, after: State) -> Bool {
         identical(after.trash.row(entry_id), some(entry))
           or trash.is_put_back(entry, before, after)
           or after.last_purged.row(entry_id) is not none
-          or any rename: Rename { renamed.is_renamed(rename, before, after) }
+          or any rename: Rename { renaming_proof.is_renamed(rename, before, after) }
       }
     }
 }

@@ -21,7 +21,7 @@ test "an editor reads definitions, but can't change them or the accounts" with s
   })
 }
 
-test "a removed editor is shut out, and the administrator can't be removed" with scenarios {
+test "a removed editor is shut out, and an administrator can't remove themselves" with scenarios {
   with_server(() => {
     admin = log_in("admin")
     ann = new_editor(admin, "ann")

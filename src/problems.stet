@@ -18,7 +18,8 @@ pub type Fault =
   | needed_for_restore
   | needed_by_handover
 
-// `other` is the record that `record` points at, or that holds its value.
+// `other` is the record that `record` points at, the one that holds its value, or the heir that its
+// restore is waiting for.
 pub data Problem {
   problem: Fault,
   record: Text,

@@ -1,9 +1,9 @@
 // Renaming a field. Values are kept under their fields' names, so the records change along with the
 // definition. So do those in the trash, or a restore would lose a value or put it in the wrong
-// field.
+// field. renaming_proof.stet says what the result has to be.
 import error
 import ./budget { Budget }
-import ./renamed { is_renamed, is_renamed_entry, is_renamed_record, keeps_places, moves_key }
+import ./renaming_proof { is_renamed, is_renamed_entry, is_renamed_record, keeps_places, moves_key }
 import ./schema { Name, RecordType }
 import ./state { Record, State }
 import ./trash { Entry }
@@ -49,7 +49,7 @@ pub fn rename_field(
   state.types.put(type_name, definition)
   rename_in_records(edit state, rename)
   rename_in_trash(edit state, rename)
-  proof renamed.keeps_rules(rename, old state, state)
+  proof renaming_proof.keeps_rules(rename, old state, state)
   definition
 }
 
@@ -67,7 +67,7 @@ fn Rename.live_ids(self, state: State) -> List<Text> {
 
 fn rename_in_records(edit state: State, rename: Rename) {
   claim identical(state, State { ..old state, records: state.records })
-  claim renamed.has_renamed_records(rename, old state, state)
+  claim renaming_proof.has_renamed_records(rename, old state, state)
 
   ids = rename.live_ids(state)
   for at, id in ids {
@@ -87,7 +87,7 @@ fn rename_in_records(edit state: State, rename: Rename) {
 
 fn rename_in_trash(edit state: State, rename: Rename) {
   claim identical(state, State { ..old state, trash: state.trash })
-  claim renamed.has_renamed_trash(rename, old state, state)
+  claim renaming_proof.has_renamed_trash(rename, old state, state)
 
   ids = state.entries_using_field(rename.type_name, rename.from)
   for at, id in ids {

@@ -1,4 +1,4 @@
-// Moving a group of records to the trash, and from there back or away for good.
+// Moving a group of records to the trash, and restoring or purging it.
 import error
 import ./budget
 import ./deletion { Group }

@@ -104,7 +104,7 @@ test "a group has to fit the definitions of the day that it's restored" {
 
 // ## Purging
 
-test "only an administrator purges an entry, and then it's gone for good" {
+test "only an administrator purges an entry, and then it can't be restored" {
   with_company(company => {
     entry = company.trash(company.acme)
     expect company.editor.delete("/trash/{entry}").status() == 403

@@ -2,12 +2,11 @@ import json
 import random
 import tasks
 import server/scenarios { Reply, kill, move_clock, start, stored_rows }
-import ./builders { Builders, with_builders }
-import ./roofers { Roofers, with_roofers }
+import ./roofers { Roofers, with_roofers, with_two_projects }
 import ./schema
 import ./state { Record }
 import ./trash
-import ./scenes { links_body, put_link, refusal, set_targets, set_values }
+import ./scenes { links_body, put_link, refusal, set_values }
 
 with scenarios
 
@@ -29,15 +28,20 @@ fn problems_of(reply: Reply) -> List<Problem> {
   json.decode<List<Problem>>(reply.json_at("problems"))
 }
 
-fn limit_leads(firm: Builders, max_sources: Int) {
+fn limit_leads(firm: Roofers, max_sources: Int) {
   rest = "\"min_targets\":1,\"max_targets\":1,\"max_sources\":{max_sources}"
   expect put_link(firm.admin, "lead", "project", "staff", "block", rest).status() == 200
+}
+
+// The targets of the four links that have Ann at the start.
+fn Roofers.anns_places(self, wall: Str) -> List<List<Text>> {
+  ["lead", "team", "sponsor"].map(link => @roof_targets(link)) + [@targets(wall, "team")]
 }
 
 // ## Previewing
 
 test "a handover's preview lists each link that would move, and changes nothing" {
-  with_builders(firm => {
+  with_two_projects((firm, wall) => {
     before = firm.snapshot()
     preview = firm.preview(firm.ann, firm.bo)
     expect preview.json_at("can_delete") == "true" and listed(preview, "deleted") == ["Ann"]
@@ -47,10 +51,10 @@ test "a handover's preview lists each link that would move, and changes nothing"
       == ["false", "false", "true", "false"]
     expect preview.json_at("moved.3")
       == json.object()
-        .put("id", firm.wall)
+        .put("id", wall)
         .put("type", "project")
         .put("label", "Wall")
-        .put("chain", [Link { source: firm.wall, name: "team", target: firm.ann }])
+        .put("chain", [Link { source: wall, name: "team", target: firm.ann }])
         .put("chain_is_cut", false)
         .put("had_heir", false)
         .finish()
@@ -59,7 +63,7 @@ test "a handover's preview lists each link that would move, and changes nothing"
 }
 
 test "a plain preview has no moves or problems" {
-  with_builders(firm => {
+  with_two_projects((firm, _) => {
     preview = firm.editor.get("/records/{firm.ann}/deletion")
     expect listed(preview, "deleted") == ["Ann", "Roof sponsor"]
     expect listed(preview, "cleared") == ["Wall team"]
@@ -68,7 +72,7 @@ test "a plain preview has no moves or problems" {
 }
 
 test "a preview shows both a link from the heir that blocks, and what wouldn't fit" {
-  with_builders(firm => {
+  with_two_projects((firm, _) => {
     limit_leads(firm, 1)
     crowded = Problem {
       problem: :too_many_sources,
@@ -88,7 +92,7 @@ test "a preview shows both a link from the heir that blocks, and what wouldn't f
 }
 
 test "the heir has to be another live record of the same type" {
-  with_builders(firm => {
+  with_two_projects((firm, _) => {
     plain = firm.editor.delete("/records/{firm.cy}")
     expect plain.json_at("handed_to") == "null" and plain.int_at("moved_count") == 0
     before = firm.snapshot()
@@ -118,11 +122,11 @@ fn counts(entry: Reply) -> List<Int> {
 }
 
 test "a handover moves each link to the heir, and its restore takes them back, even after a crash" {
-  with_builders(firm => {
+  with_two_projects((firm, wall) => {
     before = firm.snapshot()
     handed = firm.hand_over(firm.ann, firm.bo, confirming(firm.preview(firm.ann, firm.bo)))
     expect handed.text_at("handed_to") == firm.bo and counts(handed) == [1, 0, 4]
-    expect firm.anns_places() == [[firm.bo], [firm.bo], [firm.bo], [firm.bo, firm.cy]]
+    expect firm.anns_places(wall) == [[firm.bo], [firm.bo], [firm.bo], [firm.bo, firm.cy]]
     expect firm.targets(firm.bo, "boss").is_empty()
 
     kill()
@@ -143,32 +147,32 @@ test "a handover moves each link to the heir, and its restore takes them back, e
 }
 
 test "a fingerprint covers the heir, and whether each source had it" {
-  with_builders(firm => {
+  with_two_projects((firm, wall) => {
     for_bo = confirming(firm.preview(firm.ann, firm.bo))
     plain = confirming(firm.editor.get("/records/{firm.ann}/deletion"))
     expect code(firm.hand_over(firm.ann, firm.cy, for_bo)) == "409 stale_preview"
     expect code(firm.editor.delete("/records/{firm.ann}?{for_bo[1..]}")) == "409 stale_preview"
     expect code(firm.hand_over(firm.ann, firm.bo, plain)) == "409 stale_preview"
 
-    expect set_values(firm.editor, firm.wall, `{"title":"Fence"}`).status() == 200
+    expect set_values(firm.editor, wall, `{"title":"Fence"}`).status() == 200
     expect confirming(firm.preview(firm.ann, firm.bo)) == for_bo
-    firm.set(firm.wall, "team", [firm.ann, firm.bo, firm.cy])
+    firm.set(wall, "team", [firm.ann, firm.bo, firm.cy])
     expect code(firm.hand_over(firm.ann, firm.bo, for_bo)) == "409 stale_preview"
   })
 }
 
 test "a handover that moves nothing still has a fingerprint of its own" {
-  with_builders(firm => {
+  with_two_projects((firm, wall) => {
     plain = confirming(firm.editor.get("/records/{firm.roof}/deletion"))
-    expect code(firm.hand_over(firm.roof, firm.wall, plain)) == "409 stale_preview"
+    expect code(firm.hand_over(firm.roof, wall, plain)) == "409 stale_preview"
   })
 }
 
 test "a handover whose end result wouldn't fit is refused, ahead of a stale fingerprint" {
-  with_builders(firm => {
+  with_two_projects((firm, wall) => {
     limit_leads(firm, 1)
     firm.set(firm.roof, "sponsor", [firm.ann, firm.bo])
-    firm.set(firm.wall, "sponsor", [firm.cy, firm.di])
+    firm.set(wall, "sponsor", [firm.cy, firm.di])
     expect put_link(firm.admin, "sponsor", "project", "staff", "cascade", `"min_targets":2`)
         .status()
       == 200
@@ -190,7 +194,7 @@ test "a handover whose end result wouldn't fit is refused, ahead of a stale fing
 }
 
 test "the chosen record's own link to the heir makes room for one that moves" {
-  with_builders(firm => {
+  with_two_projects((firm, _) => {
     firm.set(firm.cy, "boss", [firm.ann])
     expect put_link(firm.admin, "boss", "staff", "staff", "clear", `"max_sources":1`).status()
       == 200
@@ -202,7 +206,7 @@ test "the chosen record's own link to the heir makes room for one that moves" {
 }
 
 test "a link from the heir is cleared or blocks, and one from the record itself goes with it" {
-  with_builders(firm => {
+  with_two_projects((firm, wall) => {
     for id in [firm.bo, firm.cy] { firm.set(id, "boss", [firm.ann]) }
     firm.set(firm.ann, "boss", [firm.ann, firm.di])
     before = firm.snapshot()
@@ -218,7 +222,7 @@ test "a link from the heir is cleared or blocks, and one from the record itself 
     expect firm.snapshot() == before
 
     // A blocker comes ahead of what wouldn't fit.
-    firm.set(firm.wall, "lead", [firm.bo])
+    firm.set(wall, "lead", [firm.bo])
     limit_leads(firm, 1)
     expect code(firm.hand_over(firm.ann, firm.bo, "&fingerprint=wrong")) == "409 blocked"
   })
@@ -227,11 +231,11 @@ test "a link from the heir is cleared or blocks, and one from the record itself 
 // ## Restoring and purging
 
 test "a restore is judged by its end result, and the heir keeps the links that were made since" {
-  with_builders(firm => {
+  with_two_projects((firm, wall) => {
     roof = firm.editor.get("/records/{firm.roof}").body
     entry = firm.hand_over(firm.ann, firm.bo).text_at("id")
     firm.set(firm.roof, "lead", [firm.cy])
-    firm.set(firm.wall, "team", [firm.cy, firm.di])
+    firm.set(wall, "team", [firm.cy, firm.di])
     shed = firm.add_project("Shed", lead: firm.bo)
     before = firm.snapshot()
     refused = firm.restore(entry)
@@ -242,18 +246,18 @@ test "a restore is judged by its end result, and the heir keeps the links that w
     firm.set(firm.roof, "lead", [firm.bo])
     expect firm.restore(entry).status() == 200
     expect firm.editor.get("/records/{firm.roof}").body == roof
-    expect firm.targets(firm.wall, "team") == [firm.ann, firm.cy, firm.di]
+    expect firm.targets(wall, "team") == [firm.ann, firm.cy, firm.di]
     expect firm.targets(shed, "lead") == [firm.bo]
   })
 }
 
 test "a chain of handovers is restored newest first, and purged oldest first" {
-  with_builders(firm => {
+  with_two_projects((firm, wall) => {
     before = firm.snapshot()
     for is_purged in [false, true] {
       first = firm.hand_over(firm.ann, firm.bo).text_at("id")
       second = firm.hand_over(firm.bo, firm.cy).text_at("id")
-      expect firm.anns_places().all(targets => targets == [firm.cy])
+      expect firm.anns_places(wall).all(targets => targets == [firm.cy])
       refused = firm.restore(first)
       expect code(refused) == "409 cannot_restore"
       expect problems_of(refused) == [
@@ -263,7 +267,7 @@ test "a chain of handovers is restored newest first, and purged oldest first" {
 
       if is_purged {
         expect firm.purge(first).status() == 204 and firm.purge(second).status() == 204
-        expect firm.anns_places().all(targets => targets == [firm.cy])
+        expect firm.anns_places(wall).all(targets => targets == [firm.cy])
       } else {
         expect firm.restore(second).status() == 200 and firm.restore(first).status() == 200
         expect firm.snapshot() == before
@@ -273,11 +277,11 @@ test "a chain of handovers is restored newest first, and purged oldest first" {
 }
 
 test "a restore waits for a moved link's source, and for an heir that got no link" {
-  with_builders(firm => {
+  with_two_projects((firm, wall) => {
     before = firm.snapshot()
-    (id, heir) = each((firm.ann, firm.bo), (firm.roof, firm.wall))
+    (id, heir) = each((firm.ann, firm.bo), (firm.roof, wall))
     entry = firm.hand_over(id, heir).text_at("id")
-    later = firm.editor.delete("/records/{firm.wall}").text_at("id")
+    later = firm.editor.delete("/records/{wall}").text_at("id")
     refused = firm.restore(entry)
     expect refusal(refused) == "409 missing_record"
     expect refused.text_at("problems.0.trash_entry") == later
@@ -290,17 +294,17 @@ test "a restore waits for a moved link's source, and for an heir that got no lin
 
 test "two handovers to one heir are undone newest first, with 2,000 more projects" {
   set_time_limit(5m)
-  with_builders(firm => {
+  with_two_projects((firm, wall) => {
     more = List.filled_by(2_000, n => firm.add_project("P{n}", lead: firm.ann))
     before = firm.snapshot()
     first = firm.hand_over(firm.ann, firm.di)
     second = firm.hand_over(firm.cy, firm.di)
     expect first.int_at("moved_count") == 2_004 and second.int_at("moved_count") == 1
-    expect firm.targets(firm.wall, "team") == [firm.di]
+    expect firm.targets(wall, "team") == [firm.di]
 
     expect refusal(firm.restore(first.text_at("id"))) == "409 needed_by_handover"
     expect firm.restore(second.text_at("id")).status() == 200
-    expect firm.targets(firm.wall, "team") == [firm.cy, firm.di]
+    expect firm.targets(wall, "team") == [firm.cy, firm.di]
     expect firm.restore(first.text_at("id")).status() == 200 and firm.snapshot() == before
     expect more.all(id => firm.targets(id, "lead") == [firm.ann])
   })
@@ -309,18 +313,12 @@ test "two handovers to one heir are undone newest first, with 2,000 more project
 // ## Two handovers to one heir
 
 // These start from Roof's team of Ann and Bo, who have no other place.
-fn Roofers.hand_to_di(self, id: Str) -> Text {
-  @editor.delete("/records/{id}?hand_to={@di}").text_at("id")
-}
-
-fn Roofers.set_team(self, team: [Text]) {
-  expect set_targets(@editor, @roof, "team", team).status() == 200
-}
+fn Roofers.hand_to_di(self, id: Str) -> Text { @hand_over(id, @di).text_at("id") }
 
 // Restores the entry, and returns Roof's team.
 fn Roofers.team_after_restoring(self, entry: Str) -> List<Text> {
   expect @restore(entry).status() == 200
-  @targets("team")
+  @roof_targets("team")
 }
 
 fn Roofers.expect_reused(self, entry: Str, by: Str) {
@@ -347,12 +345,12 @@ test "a restore is refused while a later handover reuses a link that it would re
     }
 
     firm.expect_reused(anns, by: bos)
-    expect firm.targets("team") == [firm.di]
+    expect firm.roof_targets("team") == [firm.di]
     expect firm.editor.get("/trash").int_at("entries.size") == 2
     expect firm.team_after_restoring(bos) == [firm.bo, firm.di]
     expect firm.team_after_restoring(anns) == [firm.ann, firm.bo]
     _ = firm.hand_to_di(firm.bo)
-    expect firm.targets("team") == [firm.ann, firm.di]
+    expect firm.roof_targets("team") == [firm.ann, firm.di]
   })
 }
 
@@ -379,12 +377,12 @@ test "a link that a later handover reuses is listed ahead of a restore's other p
 
 test "the refusal names the newest such handover, and one that's purged no longer counts" {
   with_roofers(firm => {
-    firm.set_team([firm.ann, firm.bo, firm.cy])
+    firm.set(firm.roof, "team", [firm.ann, firm.bo, firm.cy])
     (anns, bos, cys) =
       (firm.hand_to_di(firm.ann), firm.hand_to_di(firm.bo), firm.hand_to_di(firm.cy))
     firm.expect_reused(anns, by: cys)
     expect firm.team_after_restoring(bos) == [firm.bo, firm.di]
-    expect firm.admin.delete("/trash/{cys}").status() == 204
+    expect firm.purge(cys).status() == 204
     expect firm.team_after_restoring(anns) == [firm.ann, firm.bo]
   })
 }
@@ -392,22 +390,22 @@ test "the refusal names the newest such handover, and one that's purged no longe
 test "a link that's already gone doesn't stop a restore, unless it has been made again" {
   with_roofers(firm => {
     (anns, bos) = (firm.hand_to_di(firm.ann), firm.hand_to_di(firm.bo))
-    firm.set_team([])
-    firm.set_team([firm.di])
+    firm.set(firm.roof, "team", [])
+    firm.set(firm.roof, "team", [firm.di])
     firm.expect_reused(anns, by: bos)
-    firm.set_team([])
+    firm.set(firm.roof, "team", [])
     expect firm.team_after_restoring(anns) == [firm.ann]
   })
 }
 
 test "an earlier handover that reused the link doesn't stop a restore" {
   with_roofers(firm => {
-    firm.set_team([firm.ann, firm.bo, firm.di])
+    firm.set(firm.roof, "team", [firm.ann, firm.bo, firm.di])
     _ = firm.hand_to_di(firm.bo)
-    expect firm.targets("team") == [firm.ann, firm.di]
-    firm.set_team([firm.ann])
+    expect firm.roof_targets("team") == [firm.ann, firm.di]
+    firm.set(firm.roof, "team", [firm.ann])
     anns = firm.hand_to_di(firm.ann)
-    expect firm.targets("team") == [firm.di]
+    expect firm.roof_targets("team") == [firm.di]
     expect firm.team_after_restoring(anns) == [firm.ann]
   })
 }
@@ -432,7 +430,8 @@ test "of a restore and a second handover to its heir, neither undoes the other" 
     }))
 
     expect statuses == [200, 200] or statuses == [409, 200]
-    expect firm.targets("team") == if statuses[0] == 200 { [firm.ann, firm.di] } else { [firm.di] }
+    expect firm.roof_targets("team")
+      == if statuses[0] == 200 { [firm.ann, firm.di] } else { [firm.di] }
   })
 }
 
@@ -473,7 +472,7 @@ fn holder_of(state: State, place: Text) -> Text {
 // ## Races and failures
 
 test "of two records that are handed to each other at once, one stays and has every link" {
-  with_builders(firm => {
+  with_two_projects((firm, wall) => {
     pair = [firm.ann, firm.di]
     statuses = simulate(
       only: [],
@@ -482,12 +481,12 @@ test "of two records that are handed to each other at once, one stays and has ev
 
     expect statuses.sorted() == [200, 422]
     heir = if statuses[0] == 200 { firm.di } else { firm.ann }
-    expect [firm.roof, firm.wall].all(id => firm.targets(id, "lead") == [heir])
+    expect [firm.roof, wall].all(id => firm.targets(id, "lead") == [heir])
   })
 }
 
 test "a link that's made during a handover is either refused, or moved with the rest" {
-  with_builders(firm => {
+  with_two_projects((firm, _) => {
     replies = simulate(only: [], () => tasks.map_index(2, turn => {
       if turn == 0 {
         firm.hand_over(firm.ann, firm.bo)
@@ -506,13 +505,13 @@ test "a link that's made during a handover is either refused, or moved with the 
 }
 
 test "whatever fails, a handover is saved whole or not at all, and a retry doesn't repeat it" {
-  with_builders(firm => {
+  with_two_projects((firm, wall) => {
     before = firm.snapshot()
-    careful = Builders { ..firm, editor: firm.editor.with_header("idempotency-key", "once") }
+    careful = Roofers { ..firm, editor: firm.editor.with_header("idempotency-key", "once") }
     reply = simulate(() => careful.hand_over(firm.ann, firm.bo))
 
     if firm.editor.get("/trash").int_at("entries.size") == 1 {
-      expect firm.anns_places() == [[firm.bo], [firm.bo], [firm.bo], [firm.bo, firm.cy]]
+      expect firm.anns_places(wall) == [[firm.bo], [firm.bo], [firm.bo], [firm.bo, firm.cy]]
     } else {
       expect firm.snapshot() == before and reply.end is not :status(200)
     }
@@ -523,7 +522,7 @@ test "whatever fails, a handover is saved whole or not at all, and a retry doesn
 }
 
 test "whatever fails, a handover's restore is saved whole or not at all" {
-  with_builders(firm => {
+  with_two_projects((firm, _) => {
     before = firm.snapshot()
     entry = firm.hand_over(firm.ann, firm.bo).text_at("id")
     handed = firm.snapshot()

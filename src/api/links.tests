@@ -108,16 +108,17 @@ test "adding or removing a target doesn't undo a restore" {
   with_roofers(firm => {
     entry = firm.trash(firm.ann)
     expect edit_roof(firm, `{"remove_links": {"team": [Ann]}}`).status() == 200
-    expect firm.targets("team") == [firm.bo]
+    expect firm.roof_targets("team") == [firm.bo]
 
     expect firm.restore(entry).status() == 200
     for _ in 0..2 {
       expect edit_roof(firm, `{"add_links": {"team": [Cy]}}`).status() == 200
-      expect firm.targets("team") == [firm.ann, firm.bo, firm.cy]
+      expect firm.roof_targets("team") == [firm.ann, firm.bo, firm.cy]
     }
 
     expect edit_roof(firm, `{"remove_links": {"team": [Bo, Bo, Di, "nobody"]}}`).status() == 200
-    expect firm.targets("team") == [firm.ann, firm.cy] and firm.targets("lead") == [firm.di]
+    expect firm.roof_targets("team") == [firm.ann, firm.cy]
+      and firm.roof_targets("lead") == [firm.di]
   })
 }
 
@@ -133,7 +134,7 @@ test "an edit is judged by its end result, and saved whole or not at all" {
     expect firm.show_roof().body == before
 
     swapped = edit_roof(firm, `{"add_links": {"lead": [Cy]}, "remove_links": {"lead": [Di]}}`)
-    expect swapped.status() == 200 and firm.targets("lead") == [firm.cy]
+    expect swapped.status() == 200 and firm.roof_targets("lead") == [firm.cy]
   })
 }
 
@@ -156,7 +157,8 @@ test "an edit that contradicts itself is refused" {
     moved =
       `{"add_links": {"team": [Di], "lead": [Bo]}, "remove_links": {"team": [Bo], "lead": [Di]}}`
     expect edit_roof(firm, moved).status() == 200
-    expect firm.targets("team") == [firm.ann, firm.di] and firm.targets("lead") == [firm.bo]
+    expect firm.roof_targets("team") == [firm.ann, firm.di]
+      and firm.roof_targets("lead") == [firm.bo]
   })
 }
 
@@ -196,7 +198,8 @@ test "a restore and edits of other targets at the same time all take effect" {
       else => edit_roof(firm, `{"add_links": {"team": [Di]}}`).status()
     }))
 
-    expect statuses == [200, 200, 200, 200] and firm.targets("team") == [firm.ann, firm.cy, firm.di]
+    expect statuses == [200, 200, 200, 200]
+      and firm.roof_targets("team") == [firm.ann, firm.cy, firm.di]
   })
 }
 
@@ -210,7 +213,8 @@ test "whatever fails, an edit with values and all three lists is saved whole or 
     reply = simulate(() => edit_roof(firm, body))
 
     if firm.show_roof().text_at("values.title") == "Gutter" {
-      expect firm.targets("team") == [firm.ann, firm.cy] and firm.targets("lead") == [firm.bo]
+      expect firm.roof_targets("team") == [firm.ann, firm.cy]
+        and firm.roof_targets("lead") == [firm.bo]
     } else {
       expect firm.show_roof().body == before and reply.end is not :status(200..=499)
     }

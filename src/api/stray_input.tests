@@ -20,7 +20,7 @@ test "a purge or a restore that asks for a dry run is refused" {
     expect firm.editor.delete("/trash/{entry}?dry_run=1").status() == 403
     expect anonymous().delete("/trash/{entry}?dry_run=1").status() == 401
     expect firm.editor.get("/trash").text_at("entries.0.id") == entry
-    expect firm.restore(entry).status() == 200 and firm.targets("team") == [firm.ann, firm.bo]
+    expect firm.restore(entry).status() == 200 and firm.roof_targets("team") == [firm.ann, firm.bo]
   })
 }
 

@@ -1,7 +1,8 @@
 import error
 import ./deletion { check_size }
 import ./renaming { Rename, rename_field }
-import ./schema { Field, LinkType, RecordType }
+import ./samples { stamp, tag, tag_type }
+import ./schema { LinkType }
 import ./trash
 import ./state { Link, Record }
 
@@ -13,12 +14,7 @@ fn value_bytes(count: Int) -> Budget { Budget { ..for_deletion, value_bytes: cou
 test "a deletion may reach each limit, but not pass it" {
   var state = State {}
   state.link_types.put("parent", LinkType { from: "tag", to: "tag", on_delete: :cascade })
-  for id in ["a", "b"] {
-    state.records.put(id, Record {
-      type_name: "tag",
-      values: Map.of_pairs([("word", :text("12345"))]),
-    })
-  }
+  for id in ["a", "b"] { state.records.put(id, tag("12345")) }
 
   state.links.put(Link { source: "b", name: "parent", target: "a" }, ())
   plan = deletion.plan(state, "a")
@@ -66,12 +62,10 @@ test "a moved link counts once, whether or not its source has the heir" {
 // one value of 5 bytes. The tags "c" and "d", of which "d" is in the trash, have none.
 fn tags_to_rename() -> State {
   var state = State {}
-  for name in ["tag", "note"] {
-    state.types.put(name, RecordType { fields: Map.of_pairs([("word", Field { kind: :text })]) })
-  }
+  for name in ["tag", "note"] { state.types.put(name, tag_type()) }
 
   for (id, type_name) in [("a", "tag"), ("b", "tag"), ("note", "note")] {
-    state.records.put(id, Record { type_name, values: Map.of_pairs([("word", :text("12345"))]) })
+    state.records.put(id, Record { ..tag("12345"), type_name })
   }
 
   for id in ["c", "d"] {
@@ -80,9 +74,7 @@ fn tags_to_rename() -> State {
 
   state.link_types.put("about", LinkType { from: "note", to: "tag", on_delete: :cascade })
   state.links.put(Link { source: "note", name: "about", target: "b" }, ())
-  for id in ["b", "d"] {
-    trash.delete(edit state, id, none, id, trash.Stamp { by: "ann", at: Moment.epoch() })
-  }
+  for id in ["b", "d"] { trash.delete(edit state, id, none, id, stamp) }
 
   state
 }

@@ -2,7 +2,7 @@
 // project Roof, which has Tiles as a part, and which the person Bo works on.
 import json
 import server/scenarios { Reply, TestClient }
-import ./scenes { log_in, new_editor, put_link, put_type, with_server }
+import ./scenes { Scene, log_in, new_editor, put_link, put_type, with_server }
 
 pub data Company {
   admin: TestClient,
@@ -11,6 +11,10 @@ pub data Company {
   roof: Text = "",
   tiles: Text = "",
   bo: Text = "",
+}
+
+pub Company is Scene {
+  fn as_editor(self) -> TestClient { @editor }
 }
 
 const type_names: List<Text> = ["customer", "project", "invoice", "person"]
@@ -56,8 +60,3 @@ pub fn Company.preview(self, id: Str) -> Reply { @editor.get("/records/{id}/dele
 pub fn Company.delete(self, id: Str) -> Reply { @editor.delete("/records/{id}") }
 
 pub fn Company.is_live(self, id: Str) -> Bool { @editor.get("/records/{id}").status() == 200 }
-
-// Deletes a record, and returns the id of its entry in the trash.
-pub fn Company.trash(self, id: Str) -> Text { @delete(id).text_at("id") }
-
-pub fn Company.restore(self, entry: Str) -> Reply { @editor.post("/trash/{entry}/restore", "") }

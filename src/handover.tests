@@ -3,26 +3,13 @@ import random
 import tasks
 import server/scenarios { Reply, kill, move_clock, start, stored_rows }
 import ./roofers { Roofers, with_roofers, with_two_projects }
+import ./samples { stamp }
 import ./schema
 import ./state { Record }
 import ./trash
-import ./scenes { links_body, put_link, refusal, set_values }
+import ./scenes { Scene, error_of, links_body, listed, put_link, refusal, set_values }
 
 with scenarios
-
-// Sums up one of a preview's lists as each record's label, and its link if it has one.
-fn listed(preview: Reply, list: Str) -> List<Text> {
-  List.filled_by(preview.int_at("{list}.size"), at => {
-    links = List.filled_by(
-      preview.int_at("{list}.{at}.chain.size"),
-      step => preview.text_at("{list}.{at}.chain.{step}.link"),
-    )
-    ([preview.text_at("{list}.{at}.label")] + links).join(" ")
-  })
-}
-
-// Sums up a refusal, as in "409 blocked".
-fn code(reply: Reply) -> Text { "{reply.status()} {reply.text_at("error")}" }
 
 fn problems_of(reply: Reply) -> List<Problem> {
   json.decode<List<Problem>>(reply.json_at("problems"))
@@ -97,14 +84,14 @@ test "the heir has to be another live record of the same type" {
     expect plain.json_at("handed_to") == "null" and plain.int_at("moved_count") == 0
     before = firm.snapshot()
     for heir in [firm.ann, firm.roof, firm.cy, "nothing", "", "%00", "x".repeat(5_000)] {
-      expect code(firm.preview(firm.ann, heir)) == "422 invalid_heir"
-      expect code(firm.hand_over(firm.ann, heir)) == "422 invalid_heir"
+      expect error_of(firm.preview(firm.ann, heir)) == "422 invalid_heir"
+      expect error_of(firm.hand_over(firm.ann, heir)) == "422 invalid_heir"
     }
 
     // A query that can't be read names no heir, and gets 400 as it does on any route.
     for unreadable in ["%FF", "{firm.bo}&hand_to={firm.di}"] {
-      expect code(firm.preview(firm.ann, unreadable)) == "400 bad_request"
-      expect code(firm.hand_over(firm.ann, unreadable)) == "400 bad_request"
+      expect error_of(firm.preview(firm.ann, unreadable)) == "400 bad_request"
+      expect error_of(firm.hand_over(firm.ann, unreadable)) == "400 bad_request"
     }
 
     expect firm.preview("nothing", "nothing").status() == 404
@@ -150,21 +137,21 @@ test "a fingerprint covers the heir, and whether each source had it" {
   with_two_projects((firm, wall) => {
     for_bo = confirming(firm.preview(firm.ann, firm.bo))
     plain = confirming(firm.editor.get("/records/{firm.ann}/deletion"))
-    expect code(firm.hand_over(firm.ann, firm.cy, for_bo)) == "409 stale_preview"
-    expect code(firm.editor.delete("/records/{firm.ann}?{for_bo[1..]}")) == "409 stale_preview"
-    expect code(firm.hand_over(firm.ann, firm.bo, plain)) == "409 stale_preview"
+    expect error_of(firm.hand_over(firm.ann, firm.cy, for_bo)) == "409 stale_preview"
+    expect error_of(firm.editor.delete("/records/{firm.ann}?{for_bo[1..]}")) == "409 stale_preview"
+    expect error_of(firm.hand_over(firm.ann, firm.bo, plain)) == "409 stale_preview"
 
     expect set_values(firm.editor, wall, `{"title":"Fence"}`).status() == 200
     expect confirming(firm.preview(firm.ann, firm.bo)) == for_bo
     firm.set(wall, "team", [firm.ann, firm.bo, firm.cy])
-    expect code(firm.hand_over(firm.ann, firm.bo, for_bo)) == "409 stale_preview"
+    expect error_of(firm.hand_over(firm.ann, firm.bo, for_bo)) == "409 stale_preview"
   })
 }
 
 test "a handover that moves nothing still has a fingerprint of its own" {
   with_two_projects((firm, wall) => {
     plain = confirming(firm.editor.get("/records/{firm.roof}/deletion"))
-    expect code(firm.hand_over(firm.roof, wall, plain)) == "409 stale_preview"
+    expect error_of(firm.hand_over(firm.roof, wall, plain)) == "409 stale_preview"
   })
 }
 
@@ -180,10 +167,10 @@ test "a handover whose end result wouldn't fit is refused, ahead of a stale fing
     rest = each("", "&fingerprint=wrong")
 
     crowded = firm.hand_over(firm.ann, firm.di, rest)
-    expect code(crowded) == "409 cannot_hand_over"
+    expect error_of(crowded) == "409 cannot_hand_over"
     expect problems_of(crowded) == problems_of(firm.preview(firm.ann, firm.di))
     short = firm.hand_over(firm.ann, firm.bo, rest)
-    expect code(short) == "409 cannot_hand_over"
+    expect error_of(short) == "409 cannot_hand_over"
     expect problems_of(short)
       == [Problem { problem: :too_few_targets, record: firm.roof, link: "sponsor" }]
     expect firm.snapshot() == before
@@ -216,7 +203,7 @@ test "a link from the heir is cleared or blocks, and one from the record itself 
     expect firm.restore(handed.text_at("id")).status() == 200 and firm.snapshot() == before
 
     expect put_link(firm.admin, "boss", "staff", "staff", each("block", "cascade")).status() == 200
-    expect code(firm.hand_over(firm.ann, firm.bo)) == "409 blocked"
+    expect error_of(firm.hand_over(firm.ann, firm.bo)) == "409 blocked"
     preview = firm.preview(firm.ann, firm.bo)
     expect listed(preview, "blockers") == ["Bo boss"] and preview.json_at("can_delete") == "false"
     expect firm.snapshot() == before
@@ -224,7 +211,7 @@ test "a link from the heir is cleared or blocks, and one from the record itself 
     // A blocker comes ahead of what wouldn't fit.
     firm.set(wall, "lead", [firm.bo])
     limit_leads(firm, 1)
-    expect code(firm.hand_over(firm.ann, firm.bo, "&fingerprint=wrong")) == "409 blocked"
+    expect error_of(firm.hand_over(firm.ann, firm.bo, "&fingerprint=wrong")) == "409 blocked"
   })
 }
 
@@ -239,7 +226,7 @@ test "a restore is judged by its end result, and the heir keeps the links that w
     shed = firm.add_project("Shed", lead: firm.bo)
     before = firm.snapshot()
     refused = firm.restore(entry)
-    expect code(refused) == "409 cannot_restore" and firm.snapshot() == before
+    expect error_of(refused) == "409 cannot_restore" and firm.snapshot() == before
     expect problems_of(refused)
       == [Problem { problem: :too_many_targets, record: firm.roof, link: "lead" }]
 
@@ -259,11 +246,11 @@ test "a chain of handovers is restored newest first, and purged oldest first" {
       second = firm.hand_over(firm.bo, firm.cy).text_at("id")
       expect firm.anns_places(wall).all(targets => targets == [firm.cy])
       refused = firm.restore(first)
-      expect code(refused) == "409 cannot_restore"
+      expect error_of(refused) == "409 cannot_restore"
       expect problems_of(refused) == [
         Problem { problem: :missing_record, record: firm.ann, other: firm.bo, trash_entry: second },
       ]
-      expect code(firm.purge(second)) == "409 cannot_purge"
+      expect error_of(firm.purge(second)) == "409 cannot_purge"
 
       if is_purged {
         expect firm.purge(first).status() == 204 and firm.purge(second).status() == 204
@@ -285,7 +272,7 @@ test "a restore waits for a moved link's source, and for an heir that got no lin
     refused = firm.restore(entry)
     expect refusal(refused) == "409 missing_record"
     expect refused.text_at("problems.0.trash_entry") == later
-    expect code(firm.purge(later)) == "409 cannot_purge"
+    expect error_of(firm.purge(later)) == "409 cannot_purge"
 
     expect firm.restore(later).status() == 200 and firm.restore(entry).status() == 200
     expect firm.snapshot() == before
@@ -324,7 +311,7 @@ fn Roofers.team_after_restoring(self, entry: Str) -> List<Text> {
 fn Roofers.expect_reused(self, entry: Str, by: Str) {
   before = stored_rows()
   refused = @restore(entry)
-  expect code(refused) == "409 cannot_restore" and stored_rows() == before
+  expect error_of(refused) == "409 cannot_restore" and stored_rows() == before
   expect refused.int_at("problems.size") == 1
   expect refused.json_at("problems.0")
     == json.object()
@@ -361,7 +348,7 @@ test "a link that a later handover reuses is listed ahead of a restore's other p
     (anns, bos) = (firm.hand_to_di(firm.ann), firm.hand_to_di(firm.bo))
     rival = scenes.post_record(firm.editor, "staff", `{"name":"Ann"}`).text_at("id")
     refused = firm.restore(anns)
-    expect code(refused) == "409 cannot_restore"
+    expect error_of(refused) == "409 cannot_restore"
     expect problems_of(refused) == [
       Problem {
         problem: :needed_by_handover,
@@ -446,7 +433,6 @@ test "whatever is handed over or restored, someone has each place on the team" (
 
   places: List<Text> = ["0", "1", "2"]
   state.add_links(places.map(target => Link { source: "roof", name: "team", target }))
-  stamp = trash.Stamp { by: "ann", at: Moment.epoch() }
   for turn in 0..40 {
     person = "{rng.below(5)}"
     (if state.trash_entry_of(person) is some(entry) {

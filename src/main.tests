@@ -6,8 +6,8 @@ import server/request_search
 import server/scenarios { anonymous, kill, start }
 import ./company { Company, with_company }
 import ./scenes {
-  add_editor, links_body, log_in, new_editor, post_record, put_link, put_type, rename, set_targets,
-  with_server,
+  Scene, add_editor, links_body, log_in, new_editor, post_record, put_link, put_type, rename,
+  set_targets, with_server,
 }
 
 // ## Accounts

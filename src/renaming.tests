@@ -2,14 +2,18 @@ import json { Json }
 import tasks
 import server/scenarios { Reply, TestClient, anonymous, kill, start, stored_rows }
 import ./scenes {
-  log_in, new_editor, post_record, put_link, put_type, refusal, rename, set_targets, set_values,
-  with_server,
+  Scene, error_of, log_in, new_editor, post_record, put_link, put_type, refusal, rename,
+  set_targets, set_values, with_server,
 }
 
 with scenarios
 
 // Ann is staff, and is the manager of the customer Acme. The customer Bolt has only a name.
 data Shop { admin: TestClient, editor: TestClient, ann: Text, acme: Text, bolt: Text }
+
+Shop is Scene {
+  fn as_editor(self) -> TestClient { @editor }
+}
 
 const key_text = `{"kind":"text","required":true,"unique":true}`
 const plain_text = `{"kind":"text","required":false,"unique":false}`
@@ -123,7 +127,7 @@ test "a rename that's refused, or is to the same name, changes nothing" {
     before = stored_rows()
     path = "/types/customer/fields/phone/rename"
     taken = rename(shop.admin, "customer", "phone", "credit")
-    expect taken.status() == 409 and taken.text_at("error") == "name_taken"
+    expect error_of(taken) == "409 name_taken"
     for body in [`{"to":"Phone"}`, `{"to":""}`, `{}`, `{"to":null}`, `{"to":"a","force":true}`] {
       expect shop.admin.post(path, body).status() == 400
     }
@@ -138,7 +142,7 @@ test "a rename that's refused, or is to the same name, changes nothing" {
     expect rename(shop.editor, "customer", "phone", "mobile").status() == 403
     expect rename(anonymous(), "customer", "phone", "mobile").status() == 401
     forced = shop.admin.post("{path}?force=1", `{"to":"mobile"}`)
-    expect forced.status() == 400 and forced.text_at("error") == "stray_input"
+    expect error_of(forced) == "400 stray_input"
 
     same = rename(shop.admin, "customer", "phone", "phone")
     expect same.status() == 200 and same.json_at("fields") == shop.fields()
@@ -184,11 +188,6 @@ test "2,002 records keep their order, and renaming back leaves the list as it wa
 }
 
 // ## The trash
-
-// Deletes a record, and returns the id of its entry in the trash.
-fn Shop.trash(self, id: Str) -> Text { @editor.delete("/records/{id}").text_at("id") }
-
-fn Shop.restore(self, entry: Str) -> Reply { @editor.post("/trash/{entry}/restore", "") }
 
 test "a record in the trash keeps its label, and comes back under the new name" {
   with_shop(shop => {

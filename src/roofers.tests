@@ -1,7 +1,9 @@
 // A firm with four staff, for the tests of teams and handovers.
 import json
 import server/scenarios { Reply, TestClient }
-import ./scenes { log_in, new_editor, post_record, put_link, put_type, set_targets, with_server }
+import ./scenes {
+  Scene, log_in, new_editor, post_record, put_link, put_type, set_targets, with_server,
+}
 
 pub data Roofers {
   admin: TestClient,
@@ -11,6 +13,10 @@ pub data Roofers {
   bo: Text,
   cy: Text,
   di: Text,
+}
+
+pub Roofers is Scene {
+  fn as_editor(self) -> TestClient { @editor }
 }
 
 // The one project is Roof. Its `team` is Ann and Bo, and clears. Its `lead` is Di, blocks, and
@@ -89,10 +95,5 @@ pub fn Roofers.preview(self, id: Str, heir: Str) -> Reply {
 pub fn Roofers.hand_over(self, id: Str, heir: Str, rest: Str = "") -> Reply {
   @editor.delete("/records/{id}?hand_to={heir}{rest}")
 }
-
-// Deletes a record, and returns the id of its entry in the trash.
-pub fn Roofers.trash(self, id: Str) -> Text { @editor.delete("/records/{id}").text_at("id") }
-
-pub fn Roofers.restore(self, entry: Str) -> Reply { @editor.post("/trash/{entry}/restore", "") }
 
 pub fn Roofers.purge(self, entry: Str) -> Reply { @admin.delete("/trash/{entry}") }

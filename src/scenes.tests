@@ -11,6 +11,14 @@ pub fn with_server(scenario: fn()) {
   )
 }
 
+// The people and records that a test starts with. A file has to import this to call its methods.
+pub trait Scene { as_editor(self) -> TestClient }
+
+// Deletes a record, and returns the id of its entry in the trash.
+pub fn Scene.trash(self, id: Str) -> Text { @as_editor().delete("/records/{id}").text_at("id") }
+
+pub fn Scene.restore(self, entry: Str) -> Reply { @as_editor().post("/trash/{entry}/restore", "") }
+
 pub fn log_in(name: Str) -> TestClient {
   as_user(name)
     .with_login(anonymous().post("/login", "name={name}&password={name}+password", :form))
@@ -44,13 +52,6 @@ pub fn set_values(client: TestClient, id: Str, values: Str) -> Reply {
   client.patch("/records/{id}", "\{\"values\":{values}}")
 }
 
-// Sums up a refusal, as in "422 missing_value".
-pub fn refusal(reply: Reply) -> Text {
-  var words: List<Text> = ["{reply.status()}"]
-  for at in 0..reply.int_at("problems.size") { words.push(reply.text_at("problems.{at}.problem")) }
-  words.join(" ")
-}
-
 // `rest` is any more of the definition's JSON, such as `"max_targets":1`.
 pub fn put_link(
   admin: TestClient,
@@ -73,4 +74,28 @@ pub fn links_body(name: Str, targets: [Text]) -> Text {
 
 pub fn set_targets(client: TestClient, id: Str, name: Str, targets: [Text]) -> Reply {
   client.patch("/records/{id}", links_body(name, targets))
+}
+
+// ## Reading replies
+
+// Sums up a refusal by its error, as in "409 blocked".
+pub fn error_of(reply: Reply) -> Text { "{reply.status()} {reply.text_at("error")}" }
+
+// Sums up a refusal by its problems, as in "422 missing_value".
+pub fn refusal(reply: Reply) -> Text {
+  var words: List<Text> = ["{reply.status()}"]
+  for at in 0..reply.int_at("problems.size") { words.push(reply.text_at("problems.{at}.problem")) }
+  words.join(" ")
+}
+
+// Sums up one of a preview's lists as each record's label and the links of its chain.
+pub fn listed(preview: Reply, list: Str) -> List<Text> {
+  List.filled_by(preview.int_at("{list}.size"), at => {
+    var words: List<Text> = [preview.text_at("{list}.{at}.label")]
+    for step in 0..preview.int_at("{list}.{at}.chain.size") {
+      words.push(preview.text_at("{list}.{at}.chain.{step}.link"))
+    }
+
+    words.join(" ")
+  })
 }

@@ -2,24 +2,15 @@
 // would notice if a rule were weakened or removed.
 
 import ./renaming
-import ./schema { Field }
-
-fn tag(word: Str) -> Record {
-  Record { type_name: "tag", values: Map.of_pairs([("word", :text(word))]) }
-}
+import ./samples { stamp, tag, tag_type }
 
 fn parent(source: Str, target: Str) -> Link { Link { source, name: "parent", target } }
 
 fn likes(source: Str, target: Str) -> Link { Link { source, name: "likes", target } }
 
-const stamp = trash.Stamp { by: "ann", at: Moment.epoch() }
-
 fn sample() -> State {
   var state = State {}
-  state.types.put("tag", RecordType {
-    fields: Map.of_pairs([("word", Field { kind: :text, unique: true })]),
-  })
-
+  state.types.put("tag", tag_type(unique: true))
   for word in ["a", "b"] { state.records.put(word, tag(word)) }
   state.link_types.put("parent", LinkType {
     from: "tag",

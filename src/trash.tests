@@ -3,6 +3,7 @@
 // bytes allocated, which unlike time is the same on every run.
 import sim
 import server/saved_state
+import ./samples { stamp, tag, tag_type }
 import ./schema { Field, LinkType, Name, RecordType }
 
 type Few = Int where 0 <= it <= 3
@@ -15,14 +16,6 @@ data Surroundings {
   live_records: Few = 0,
 }
 
-fn tag(number: Int) -> Record {
-  Record { type_name: "tag", values: Map.of_pairs([("word", :text("{number}"))]) }
-}
-
-fn tag_type() -> RecordType {
-  RecordType { fields: Map.of_pairs([("word", Field { kind: :text, unique: true })]) }
-}
-
 fn link_type(from: Name, to: Name) -> LinkType {
   LinkType { from, to, on_delete: :cascade, max_targets: 1, max_sources: 999 }
 }
@@ -30,18 +23,18 @@ fn link_type(from: Name, to: Name) -> LinkType {
 // Returns a state whose trash has a group of this many tags, as "entry".
 fn with_deleted_group(size: Size, around: Surroundings) -> State {
   var state = State {}
-  for name in ["tag", "note"] { state.types.put(name, tag_type()) }
+  for name in ["tag", "note"] { state.types.put(name, tag_type(unique: true)) }
   state.link_types.put("parent", link_type("tag", "tag"))
   for n in 0..size {
-    state.records.put("{n}", tag(n))
+    state.records.put("{n}", tag("{n}"))
     state.links.put(Link { source: "{n}", name: "parent", target: "0" }, ())
   }
 
-  delete(edit state, "0", none, "entry", Stamp { by: "ann", at: Moment.epoch() })
+  delete(edit state, "0", none, "entry", stamp)
   for n in 0..100 * around.links_out { state.link_types.put("out{n}", link_type("tag", "note")) }
   for n in 0..100 * around.links_in { state.link_types.put("in{n}", link_type("note", "tag")) }
-  for n in 0..100 * around.other_types { state.types.put("other{n}", tag_type()) }
-  for n in 0..100 * around.live_records { state.records.put("live{n}", tag(size + n)) }
+  for n in 0..100 * around.other_types { state.types.put("other{n}", tag_type(unique: true)) }
+  for n in 0..100 * around.live_records { state.records.put("live{n}", tag("{size + n}")) }
   state
 }
 
@@ -74,7 +67,7 @@ test "a refused restore costs less than one that goes ahead" (obstacles: Obstacl
   set_time_limit(5m)
   Obstacles { required_fields, required_links, all_taken } = obstacles
   size = 200
-  var state = with_deleted_group(size, Surroundings {}), fields = tag_type().fields
+  var state = with_deleted_group(size, Surroundings {}), fields = tag_type(unique: true).fields
   allowed = cost_of_restore(state)
 
   for n in 0..required_fields { fields["needed{n}"] = Field { kind: :text, required: true } }
@@ -84,7 +77,7 @@ test "a refused restore costs less than one that goes ahead" (obstacles: Obstacl
   }
 
   // One value is always taken, so that there's always a refusal.
-  for n in 0..if all_taken { size } else { 1 } { state.records.put("rival{n}", tag(n)) }
+  for n in 0..if all_taken { size } else { 1 } { state.records.put("rival{n}", tag("{n}")) }
   refused = sim.bytes_allocated(() => {
     expect restore(edit state, "entry") fails error.Error { status: 409, .. }
   })

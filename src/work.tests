@@ -3,15 +3,10 @@
 import sim
 import ./definitions
 import ./renaming { Rename }
-import ./schema { Field, LinkType, RecordType }
+import ./samples { stamp, tag, tag_type }
+import ./schema { LinkType }
 import ./state { Link, Record }
-import ./trash { Stamp }
-
-const stamp = Stamp { by: "ann", at: Moment.epoch() }
-
-fn tag_type() -> RecordType {
-  RecordType { fields: Map.of_pairs([("word", Field { kind: :text })]) }
-}
+import ./trash
 
 const likes = LinkType { from: "tag", to: "tag", on_delete: :clear }
 
@@ -23,8 +18,10 @@ fn tags(shape: Shape, count: Size, word_size: Size = 1) -> State {
   state.types.put("tag", tag_type())
   state.link_types.put("likes", likes)
   state.link_types.put("parent", LinkType { ..likes, on_delete: :cascade })
-  tag = Record { type_name: "tag", values: Map.of_pairs([("word", :text("x".repeat(word_size)))]) }
-  for id in ["heir", "child"] + List.filled_by(count + 1, n => "{n}") { state.records.put(id, tag) }
+  record = tag("x".repeat(word_size))
+  for id in ["heir", "child"] + List.filled_by(count + 1, n => "{n}") {
+    state.records.put(id, record)
+  }
 
   state.links.put(Link { source: "child", name: "parent", target: "0" }, ())
   for n in 1..=count {

@@ -3,7 +3,7 @@ import tasks
 import server/scenarios {
   Reply, TestClient, anonymous, fill_in_path, kill, move_clock, served_routes, start,
 }
-import /src/scenes { post_record, put_type, with_server }
+import /src/scenes { error_of, post_record, put_type, with_server }
 
 with scenarios
 
@@ -19,10 +19,6 @@ fn try_login(name: Str) -> Reply {
 
 fn id_of(name: Str) -> Text { try_login(name).text_at("id") }
 
-fn is_outranked(reply: Reply) -> Bool {
-  reply.status() == 403 and reply.text_at("error") == "outranked"
-}
-
 test "a new administrator shuts out the old one, whose deletions stay" {
   with_server(() => {
     admin = scenes.log_in("admin")
@@ -31,8 +27,8 @@ test "a new administrator shuts out the old one, whose deletions stay" {
 
     restart_as("boss")
     boss = scenes.log_in("boss")
-    expect is_outranked(admin.delete("/members/{id_of("boss")}"))
-    expect is_outranked(boss.delete("/members/{id_of("boss")}"))
+    expect error_of(admin.delete("/members/{id_of("boss")}")) == "403 outranked"
+    expect error_of(boss.delete("/members/{id_of("boss")}")) == "403 outranked"
     expect boss.delete("/members/{id_of("admin")}").status() == 204
     expect admin.get("/definitions").status() == 401 and try_login("admin").status() == 401
 

@@ -1,6 +1,6 @@
 import server/scenarios { Reply, anonymous, fill_in_path, kill, served_routes, start, stored_rows }
 import /src/company { with_company }
-import /src/scenes
+import /src/scenes { Scene, error_of }
 
 with scenarios
 
@@ -61,9 +61,7 @@ test "a new order of fields outlasts a crash, and decides the labels in the tras
 const good_link = `{"from":"project","to":"customer","on_delete":"clear"}`
 
 fn gives_rule_for_names(reply: Reply) -> Bool {
-  reply.status() == 400
-    and reply.text_at("error") == "bad_request"
-    and reply.text_at("message").contains("lower-case")
+  error_of(reply) == "400 bad_request" and reply.text_at("message").contains("lower-case")
 }
 
 test "a bad name for a type, a link or a renamed field gets the rule for names" {

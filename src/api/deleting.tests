@@ -1,29 +1,17 @@
 import json
 import server/scenarios { Reply }
 import /src/company { Company, with_company }
-import /src/scenes { put_link, refusal, set_targets, set_values }
+import /src/scenes { error_of, listed, put_link, refusal, set_targets, set_values }
 
 with scenarios
-
-// Sums up one of a preview's lists as each record's label and the links of its chain.
-fn summary(preview: Reply, list: Str) -> List<Text> {
-  List.filled_by(preview.int_at("{list}.size"), at => {
-    var words: List<Text> = [preview.text_at("{list}.{at}.label")]
-    for step in 0..preview.int_at("{list}.{at}.chain.size") {
-      words.push(preview.text_at("{list}.{at}.chain.{step}.link"))
-    }
-
-    words.join(" ")
-  })
-}
 
 test "a preview shows each affected record with its chain of reasons, and changes nothing" {
   with_company(company => {
     before = company.snapshot()
     preview = company.preview(company.acme)
-    expect summary(preview, "deleted") == ["Acme", "Roof client", "Tiles part_of client"]
-    expect summary(preview, "cleared") == ["Bo works_on client"]
-    expect summary(preview, "blockers") == [] and preview.json_at("can_delete") == "true"
+    expect listed(preview, "deleted") == ["Acme", "Roof client", "Tiles part_of client"]
+    expect listed(preview, "cleared") == ["Bo works_on client"]
+    expect listed(preview, "blockers") == [] and preview.json_at("can_delete") == "true"
     expect preview.json_at("cleared.0.chain.0")
       == json.object()
         .put("source", company.bo)
@@ -39,7 +27,7 @@ test "a preview shows a blocker that's deep in the cascade" {
   with_company(company => {
     _ = company.add("invoice", "A1", "bills", [company.tiles])
     preview = company.preview(company.acme)
-    expect summary(preview, "blockers") == ["A1 bills part_of client"]
+    expect listed(preview, "blockers") == ["A1 bills part_of client"]
     expect preview.json_at("can_delete") == "false"
   })
 }
@@ -50,8 +38,8 @@ test "a circle of cascades ends, and a blocking link from inside the group doesn
     expect put_link(company.admin, "needs", "project", "project", "block").status() == 201
     expect set_targets(company.editor, company.roof, "needs", [company.tiles]).status() == 200
     preview = company.preview(company.tiles)
-    expect summary(preview, "deleted") == ["Tiles", "Roof part_of"]
-      and summary(preview, "blockers") == []
+    expect listed(preview, "deleted") == ["Tiles", "Roof part_of"]
+      and listed(preview, "blockers") == []
   })
 }
 
@@ -151,7 +139,7 @@ test "a fingerprint that's misspelled or in the wrong place stops the deletion" 
       company.editor.call("DELETE", path, "fingerprint=wrong", :form),
       company.editor.with_header("if-match", `"wrong"`).delete(path),
     ] {
-      expect reply.status() == 400 and reply.text_at("error") == "stray_input"
+      expect error_of(reply) == "400 stray_input"
     }
 
     expect company.editor.delete("{path}?fingerprint={right}&fingerprint=x").status() == 400

@@ -3,7 +3,8 @@ import tasks
 import server/scenarios { Reply, TestClient }
 import /src/roofers { Roofers, with_roofers }
 import /src/scenes {
-  links_body, log_in, post_record, put_link, put_type, refusal, set_targets, with_server,
+  Scene, error_of, links_body, log_in, post_record, put_link, put_type, refusal, set_targets,
+  with_server,
 }
 
 with scenarios
@@ -148,7 +149,7 @@ test "an edit that contradicts itself is refused" {
       `{"add_links": {"crew": [Di, Cy]}, "remove_links": {"crew": [Cy, Bo]}}`,
     ] {
       reply = edit_roof(firm, body)
-      expect reply.status() == 400 and reply.text_at("error") == "conflicting_edit"
+      expect error_of(reply) == "400 conflicting_edit"
     }
 
     expect firm.show_roof().body == before

@@ -1,6 +1,8 @@
 import tasks
 import server/scenarios { Reply, TestClient }
-import /src/scenes { log_in, new_editor, post_record, put_type, refusal, set_values, with_server }
+import /src/scenes {
+  error_of, log_in, new_editor, post_record, put_type, refusal, set_values, with_server,
+}
 
 with scenarios
 
@@ -61,7 +63,7 @@ test "a page has 50 records unless it asks for 1 to 200, and a wrong `from` give
     expect ids_in(ann.get("{path}?limit=200")) == ids
     for limit in [0, 201] {
       reply = ann.get("{path}?limit={limit}")
-      expect reply.status() == 400 and reply.text_at("error") == "bad_request"
+      expect error_of(reply) == "400 bad_request"
     }
   })
 }

@@ -1,20 +1,19 @@
 import server/scenarios { Reply, TestClient, anonymous, fill_in_path, served_routes, stored_rows }
 import /src/roofers { Roofers, with_roofers }
-import /src/scenes { put_link, put_type, set_values }
+import /src/scenes { Scene, error_of, put_link, put_type, set_values }
 
 with scenarios
 
-fn is_stray(reply: Reply) -> Bool {
-  reply.status() == 400 and reply.text_at("error") == "stray_input"
-}
+const stray_input = "400 stray_input"
 
 test "a purge or a restore that asks for a dry run is refused" {
   with_roofers(firm => {
     entry = firm.trash(firm.ann)
     for (method, path) in [("DELETE", "/trash/{entry}"), ("POST", "/trash/{entry}/restore")] {
-      expect is_stray(firm.admin.call(method, "{path}?dry_run=1", ""))
-      expect is_stray(firm.admin.call(method, path, `{"dry_run": true}`))
-      expect is_stray(firm.admin.with_header("If-Match", `"x"`).call(method, path, ""))
+      expect error_of(firm.admin.call(method, "{path}?dry_run=1", "")) == stray_input
+      expect error_of(firm.admin.call(method, path, `{"dry_run": true}`)) == stray_input
+      expect error_of(firm.admin.with_header("If-Match", `"x"`).call(method, path, ""))
+        == stray_input
     }
 
     expect firm.editor.delete("/trash/{entry}?dry_run=1").status() == 403
@@ -27,14 +26,14 @@ test "a purge or a restore that asks for a dry run is refused" {
 test "a dry run doesn't remove a type" {
   with_roofers(firm => {
     expect put_type(firm.admin, "spare", `{}`).status() == 201
-    expect is_stray(firm.admin.delete("/types/spare?dry_run=1"))
+    expect error_of(firm.admin.delete("/types/spare?dry_run=1")) == stray_input
     expect firm.admin.delete("/types/spare").status() == 204
   })
 }
 
 test "a list refuses a filter that it doesn't have" {
   with_roofers(firm => {
-    expect is_stray(firm.editor.get("/types/staff/records?name=Bo"))
+    expect error_of(firm.editor.get("/types/staff/records?name=Bo")) == stray_input
     page = firm.editor.get("/types/staff/records?limit=2")
     expect page.int_at("records.size") == 2
     expect [page.text_at("records.0.id"), page.text_at("records.1.id")] == [firm.ann, firm.bo]
@@ -59,7 +58,7 @@ test "HEAD takes the same query as GET" {
 test "an edit refuses If-Match" {
   with_roofers(firm => {
     careful = firm.editor.with_header("If-Match", `"x"`)
-    expect is_stray(set_values(careful, firm.roof, `{"title":"Gutter"}`))
+    expect error_of(set_values(careful, firm.roof, `{"title":"Gutter"}`)) == stray_input
     expect firm.show_roof().text_at("values.title") == "Roof"
   })
 }
@@ -78,7 +77,7 @@ test "a write that's meant only to create, or only for an old record, is refused
       deleted = client.with_header("If-Unmodified-Since", "Sat, 01 Jan 2000 00:00:00 GMT")
         .delete("/records/{firm.cy}")
       expect [put, deleted].all(
-        reply => reply.status() == status and (status == 401 or is_stray(reply))
+        reply => reply.status() == status and (status == 401 or error_of(reply) == stray_input)
       )
     }
 
@@ -90,7 +89,7 @@ test "a write that's meant only to create, or only for an old record, is refused
 
 test "stray input is refused ahead of a 404, but not by the health check" {
   with_roofers(firm => {
-    expect is_stray(firm.admin.delete("/trash/nothing?dry_run=1"))
+    expect error_of(firm.admin.delete("/trash/nothing?dry_run=1")) == stray_input
     expect anonymous().get("/healthz?t=1").status() == 200
   })
 }
@@ -186,7 +185,7 @@ test "every route refuses what it doesn't take, and changes nothing" (made_up: T
     for route in strict_routes() {
       for path in fill_in_path(route.pattern, values) {
         for stray in route.strays(made_up) {
-          expect is_stray(stray.send(firm.admin, route.method, path))
+          expect error_of(stray.send(firm.admin, route.method, path)) == stray_input
         }
       }
     }
@@ -203,7 +202,7 @@ test "every route answers 401 and 403 ahead of stray input" {
       for stray in route.strays("dry_run") {
         expect stray.send(anonymous(), route.method, path).status() == 401
         reply = stray.send(firm.editor, route.method, path)
-        expect if is_forbidden { reply.status() == 403 } else { is_stray(reply) }
+        expect if is_forbidden { reply.status() == 403 } else { error_of(reply) == stray_input }
       }
     }
   })

@@ -3,7 +3,7 @@ import server/rules
 import server/saved_state
 import server/scenarios { Reply, kill, main_host, start }
 import /src/company { Company, with_company }
-import /src/scenes { new_editor, put_link, put_type, refusal, set_targets, set_values }
+import /src/scenes { Scene, new_editor, put_link, put_type, refusal, set_targets, set_values }
 
 with scenarios
 

@@ -3,7 +3,7 @@ import sim
 import tasks
 import server/scenarios { Reply, anonymous, set_disk_fault }
 import /src/roofers { Roofers, with_roofers }
-import /src/scenes { rename, set_values }
+import /src/scenes { Scene, rename, set_values }
 
 // ## Turns by themselves
 

@@ -3,7 +3,7 @@ import tasks
 import server/scenarios {
   Reply, TestClient, anonymous, fill_in_path, kill, move_clock, served_routes, start,
 }
-import /src/scenes { error_of, post_record, put_type, with_server }
+import /src/scenes { error_of, new_editor, post_record, put_type, with_server }
 
 with scenarios
 
@@ -18,6 +18,41 @@ fn try_login(name: Str) -> Reply {
 }
 
 fn id_of(name: Str) -> Text { try_login(name).text_at("id") }
+
+// ## Editors
+
+test "an editor reads definitions, but can't change them or the accounts" {
+  with_server(() => {
+    ann = new_editor(scenes.log_in("admin"), "ann")
+    expect ann.get("/definitions").status() == 200
+    expect ann.put("/types/tag", `{"fields":{}}`).status() == 403
+    expect scenes.add_editor(ann, "bo").status() == 403
+  })
+}
+
+test "a removed editor is shut out, and an administrator can't remove themselves" {
+  with_server(() => {
+    admin = scenes.log_in("admin")
+    ann = new_editor(admin, "ann")
+    listed = admin.get("/members")
+    expect admin.delete("/members/{listed.text_at("members.0.id")}").status() == 403
+    expect admin.delete("/members/{listed.text_at("members.1.id")}").status() == 204
+    expect ann.get("/definitions").status() == 401
+  })
+}
+
+test "an editor replaces the password that they were given" {
+  with_server(() => {
+    ann = new_editor(scenes.log_in("admin"), "ann")
+    expect ann.post("/password", `{"old_password":"ann password","password":"only ann knows"}`)
+        .status()
+      == 200
+    expect anonymous().post("/login", `{"name":"ann","password":"ann password"}`).status() == 401
+    expect anonymous().post("/login", `{"name":"ann","password":"only ann knows"}`).status() == 200
+  })
+}
+
+// ## Administrators
 
 test "a new administrator shuts out the old one, whose deletions stay" {
   with_server(() => {

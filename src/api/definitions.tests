@@ -1,8 +1,37 @@
 import server/scenarios { Reply, anonymous, fill_in_path, kill, served_routes, start, stored_rows }
 import /src/company { with_company }
-import /src/scenes { Scene, error_of }
+import /src/scenes { Scene, error_of, log_in, with_server }
 
 with scenarios
+
+test "a type is defined, replaced, and kept through a crash" {
+  with_server(() => {
+    admin = log_in("admin")
+    expect admin.put("/types/tag", `{"fields":{}}`).status() == 201
+    expect admin.put("/types/tag", `{"fields":{"word":{"kind":"text"}}}`).status() == 200
+
+    kill()
+    start([])
+    expect admin.get("/definitions").json_at("types")
+      == `{"tag":{"fields":{"word":{"kind":"text","required":false,"unique":false}}}}`
+    expect anonymous().get("/definitions").status() == 401
+  })
+}
+
+test "a malformed type is refused" {
+  with_server(() => {
+    admin = log_in("admin")
+    expect admin.put("/types/Tag", `{"fields":{}}`).status() == 400
+    for fields in [
+      `{"Word":{"kind":"text"}}`,
+      `{"word":{"kind":"color"}}`,
+      `{"word":{"kind":"text","uniqe":true}}`,
+      `{"word":{"kind":"text"},"word":{"kind":"date"}}`,
+    ] {
+      expect admin.put("/types/tag", "\{\"fields\":{fields}}").status() == 400
+    }
+  })
+}
 
 test "a definition can be removed only when nothing live or in the trash uses it" {
   with_company(company => {
@@ -38,8 +67,8 @@ test "a field keeps its kind while the trash has values in it" {
 }
 
 test "a new order of fields outlasts a crash, and decides the labels in the trash too" {
-  scenes.with_server(() => {
-    admin = scenes.log_in("admin")
+  with_server(() => {
+    admin = log_in("admin")
     (code, memo) = (`"code":{"kind":"text"}`, `"memo":{"kind":"text"}`)
     expect scenes.put_type(admin, "invoice", "\{{code},{memo}}").status() == 201
     ids = [0, 1].map(
@@ -86,8 +115,8 @@ test "a bad name for a type, a link or a renamed field gets the rule for names" 
 }
 
 test "a bad name in a type's body is reported ahead of one in its path" {
-  scenes.with_server(() => {
-    admin = scenes.log_in("admin")
+  with_server(() => {
+    admin = log_in("admin")
     for (field, reported) in [("Name", "fields.Name"), ("name", "name")] {
       reply = scenes.put_type(admin, "Customer", "\{\"{field}\":\{\"kind\":\"text\"}}")
       expect gives_rule_for_names(reply) and reply.text_at("field") == reported

@@ -10,22 +10,11 @@ import json { Json }
 import tasks
 import web
 import /test/built {
-  Saved, add_records, edit_targets, log_in, put_link, put_unique_type, set_targets, start,
+  add_record, add_records, add_targets, kill, kill_and_restart, list_records, log_in, put_link,
+  put_type, put_unique_type, restore, set_targets, set_text, start, trash,
 }
 
 data Shown is Json { values: Map<Text, json.Tree>, links: Map<Text, List<Text>> }
-data Page is Json { records: List<json.RawJson>, next: Text? }
-
-fn listing(api: web.Client, type_name: Str) -> List<Text> {
-  var records = List<Text>(), next: Text? = ""
-  while next is some(from) {
-    page = api.get_json<Page>("/types/{type_name}/records?limit=200&from={from}")
-    records += page.records.map(record => json.encode(record))
-    next = page.next
-  }
-
-  records
-}
 
 // Runs `work` while Bolt is given a new name and someone logs in, and then kills and restarts.
 fn run_among_others(
@@ -34,17 +23,15 @@ fn run_among_others(
   name: Str,
   work: fn() fails error.Error,
 ) {
-  bolt = api.post_json<Saved>("/types/customer/records", `{}`).id
-  body = json.object().object("values", json.object().put("name", name)).finish()
+  bolt = add_record(api, "customer")
   built.overlap(server, work, () => {
     _ = tasks.all(
-      () => api.request("/records/{bolt}", web.Request { method: "PATCH", body: :json(body) }),
+      () => set_text(api, bolt, "name", name),
       () => log_in().request("/definitions", web.Request {}),
     )
   })
 
-  _ = exec.stop(server, :kill, 0s)
-  server = start()
+  kill_and_restart(edit server)
   if api.get_json<Shown>("/records/{bolt}").values.get("name")?.json() != json.quote(name) {
     panic("the other edit was lost")
   }
@@ -55,7 +42,7 @@ fn check_restore(edit server: exec.Child, api: web.Client) {
   fields = List.filled_by(100, n => "f{n}".pad_end(64, 'x'))
   put_unique_type(api, type_name, "number", fields)
   put_link(api, "of", "\{\"from\":\"{type_name}\",\"to\":\"customer\",\"on_delete\":\"cascade\"}")
-  acme = api.post_json<Saved>("/types/customer/records", `{}`).id
+  acme = add_record(api, "customer")
   _ = add_records(
     api,
     type_name,
@@ -66,15 +53,10 @@ fn check_restore(edit server: exec.Child, api: web.Client) {
       .finish(),
   )
 
-  before = listing(api, type_name)
-  entry = json.decode<Saved>(api.request("/records/{acme}", web.Request { method: "DELETE" }).body)
-  run_among_others(
-    edit server,
-    api,
-    "Bolt 1",
-    () => _ = api.post("/trash/{entry.id}/restore", :empty),
-  )
-  if listing(api, type_name) != before { panic("the group didn't come back as it was") }
+  before = list_records(api, type_name)
+  entry = trash(api, "/records/{acme}")
+  run_among_others(edit server, api, "Bolt 1", () => restore(api, entry))
+  if list_records(api, type_name) != before { panic("the group didn't come back as it was") }
 }
 
 fn check_rename(edit server: exec.Child, api: web.Client) {
@@ -84,22 +66,19 @@ fn check_rename(edit server: exec.Child, api: web.Client) {
     json.object().put("values", Map.of(fields, field => (copy field, "{n}"))).finish()
   })
 
-  wanted = listing(api, "invoice").map(record => record.replace(`"f0"`, `"code"`))
+  wanted = list_records(api, "invoice").map(record => record.replace(`"f0"`, `"code"`))
   run_among_others(edit server, api, "Bolt 2", () => {
     _ = api.post("/types/invoice/fields/f0/rename", :json(`{"to":"code"}`))
   })
 
-  if listing(api, "invoice") != wanted { panic("the field wasn't renamed") }
+  if list_records(api, "invoice") != wanted { panic("the field wasn't renamed") }
 }
 
 fn check_emptying(edit server: exec.Child, api: web.Client) {
-  put_unique_type(api, "node", "text", [])
+  put_type(api, "node")
   put_link(api, "watches", `{"from":"node","to":"node","on_delete":"clear"}`)
-  watcher = api.post_json<Saved>("/types/node/records", `{}`).id
-  for targets in add_records(api, "node", 150_000, _ => `{}`).chunks(7_000) {
-    edit_targets(api, watcher, "add_links", "watches", targets)
-  }
-
+  watcher = add_record(api, "node")
+  add_targets(api, watcher, "watches", add_records(api, "node", 150_000, _ => `{}`))
   run_among_others(edit server, api, "Bolt 3", () => set_targets(api, watcher, "watches", []))
   if not api.get_json<Shown>("/records/{watcher}").links.is_empty() {
     panic("the link wasn't emptied")
@@ -113,5 +92,5 @@ fn main() {
   check_restore(edit server, api)
   check_rename(edit server, api)
   check_emptying(edit server, api)
-  _ = exec.stop(server, :kill, 0s)
+  kill(server)
 }

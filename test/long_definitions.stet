@@ -1,11 +1,11 @@
 // Changes to the definitions of many records, each among other writes.
-import ./built { put_link, put_unique_type }
+import ./built { add_record, put_link, put_unique_type }
 import ./office { Office }
 
 fn main() {
   firm = Office.open()
   api = firm.api
-  _ = firm.add_children(firm.add("node"))
+  _ = firm.add_children(add_record(api, "node"))
   firm.among_others(
     "rename",
     () => _ = api.post("/types/node/fields/a/rename", :json(`{"to":"d"}`)),

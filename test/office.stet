@@ -6,7 +6,10 @@ import exec
 import json { Json }
 import tasks
 import web
-import ./built { Saved, add_records, log_in, put_link, put_unique_type, start }
+import ./built {
+  Saved, add_record, add_records, delete, edit_record, kill, log_in, put_link, put_type,
+  put_unique_type, restore, start, trash,
+}
 
 // Enough that the work is still going on when the server is paused.
 const record_count = 20_000
@@ -16,14 +19,10 @@ pub data Office { server: exec.Child, api: web.Client }
 pub fn Office.open() -> Office {
   server = start()
   api = log_in()
-  put_unique_type(api, "note", "text", [])
+  put_type(api, "note")
   put_unique_type(api, "node", "text", ["a", "b", "c"])
   put_link(api, "parent", `{"from":"node","to":"node","on_delete":"cascade"}`)
   Office { server, api }
-}
-
-pub fn Office.add(self, type_name: Str) -> Text {
-  @api.post_json<Saved>("/types/{type_name}/records", `{}`).id
 }
 
 pub fn Office.add_children(self, parent: Str) -> List<Text> {
@@ -39,15 +38,6 @@ pub fn Office.add_children(self, parent: Str) -> List<Text> {
   )
 }
 
-pub fn Office.delete(self, path: Url) -> List<u8> {
-  @api.request(path, web.Request { method: "DELETE" }).body
-}
-
-// Returns the entry's id.
-pub fn Office.trash(self, path: Url) -> Text { json.decode<Saved>(@delete(path)).id }
-
-pub fn Office.restore(self, entry: Str) { _ = @api.post("/trash/{entry}/restore", :empty) }
-
 // Returns the member's id.
 fn Office.hire(self, name: Str) -> Text {
   body = json.object().put("name", name).put("password", "a long password").finish()
@@ -59,8 +49,8 @@ const new_password = `{"old_password":"a long password","password":"another pass
 // Runs `work` beside one request to each route that writes. A failure of any of them ends the
 // script.
 pub fn Office.among_others(self, tag: Str, work: fn() fails error.Error | json.Error) {
-  notes = List.filled_by(2, _ => @add("note"))
-  entries = List.filled_by(2, _ => @trash("/records/{@add("note")}"))
+  notes = List.filled_by(2, _ => add_record(@api, "note"))
+  entries = List.filled_by(2, _ => trash(@api, "/records/{add_record(@api, "note")}"))
   members = List.filled_by(3, n => @hire("{tag}{n}"))
   editors = List.filled_by(2, n => log_in("{tag}{n}"))
   link = `{"from":"note","to":"note","on_delete":"clear"}`
@@ -72,19 +62,18 @@ pub fn Office.among_others(self, tag: Str, work: fn() fails error.Error | json.E
     1 => _ = editors[0].post("/logout", :empty)
     2 => _ = editors[1].post("/password", :json(new_password))
     3 => _ = @hire("new_{tag}")
-    4 => _ = @delete("/members/{members[2]}")
-    5 => put_unique_type(@api, "new_{tag}", "text", [])
+    4 => _ = delete(@api, "/members/{members[2]}")
+    5 => put_type(@api, "new_{tag}")
     6 => put_link(@api, "new_{tag}", link)
     7 => _ = @api.post("/types/renamed_{tag}/fields/a/rename", :json(`{"to":"b"}`))
-    8 => _ = @delete("/types/old_{tag}")
-    9 => _ = @delete("/links/old_{tag}")
-    10 => _ = @add("note")
-    11 => _ =
-      @api.request("/records/{notes[0]}", web.Request { method: "PATCH", body: :json(`{}`) })
-    12 => _ = @trash("/records/{notes[1]}")
-    13 => @restore(entries[0])
-    else => _ = @delete("/trash/{entries[1]}")
+    8 => _ = delete(@api, "/types/old_{tag}")
+    9 => _ = delete(@api, "/links/old_{tag}")
+    10 => _ = add_record(@api, "note")
+    11 => edit_record(@api, notes[0], `{}`)
+    12 => _ = trash(@api, "/records/{notes[1]}")
+    13 => restore(@api, entries[0])
+    else => _ = delete(@api, "/trash/{entries[1]}")
   }))
 }
 
-pub fn Office.close(self) { _ = exec.stop(@server, :kill, 0s) }
+pub fn Office.close(self) { kill(@server) }

@@ -1,15 +1,15 @@
 // Takes the largest group that's allowed through the built server: it's previewed, deleted, kept
 // through a kill, refused by stricter definitions, and restored, by when its type has many more
 // links.
-//
-// It runs in an empty folder, with the program's path in PROGRAM, a free port in PORT, and its
-// address in URL.
 import exec
 import json { Json }
 import tasks
 import unix
 import web
-import ./built { Saved, log_in, put_link, set_targets, start }
+import ./built {
+  Field, Saved, add_record, delete, expect_refusal, get_large, kill_and_restart, log_in, put_link,
+  put_type, restore, set_targets, start, trash,
+}
 
 data Preview is Json { fingerprint: Text, deleted: List<Saved> }
 
@@ -21,20 +21,16 @@ const field_count = 9
 // The limit on a deletion doesn't count these, so they mustn't slow its restore.
 const unused_link_count = 2_000
 
-fn put_type(api: web.Client, required_count: Size) {
-  unique = List.filled_by(field_count, n => "\"f{n}\":\{\"kind\":\"text\",\"unique\":true}")
-  required = List.filled_by(required_count, n => "\"r{n}\":\{\"kind\":\"text\",\"required\":true}")
-  fields = (unique + required).join(",")
-  _ = api.request("/types/node", web.Request {
-    method: "PUT",
-    body: :bytes("application/json", "\{\"fields\":\{{fields}}}"),
-  })
+fn put_node_type(api: web.Client, required_count: Size) {
+  unique = List.filled_by(field_count, n => ("f{n}", Field { unique: true }))
+  required = List.filled_by(required_count, n => ("r{n}", Field { required: true }))
+  put_type(api, "node", Map.of_pairs(unique + required))
 }
 
 fn define(api: web.Client) {
   parent = `{"from":"node","to":"node","on_delete":"cascade","max_targets":1,"max_sources":99}`
   watches = `{"from":"node","to":"node","on_delete":"clear","max_sources":1}`
-  put_type(api, required_count: 0)
+  put_node_type(api, required_count: 0)
   put_link(api, "parent", parent)
   put_link(api, "watches", watches)
 }
@@ -50,7 +46,7 @@ fn add_chain(api: web.Client, chain: Int, root: Str) -> List<Text> {
 
     body =
       json.object().put("values", values).object("links", json.object().put("parent", [parent]))
-    parent = api.post_json<Saved>("/types/node/records", body.finish()).id
+    parent = add_record(api, "node", body.finish())
     ids.push(parent)
   }
 
@@ -58,25 +54,18 @@ fn add_chain(api: web.Client, chain: Int, root: Str) -> List<Text> {
 }
 
 fn preview(api: web.Client, id: Str) -> Preview {
-  json.decode<Preview>(
-    api.request("/records/{id}/deletion", web.Request { max_body: 100 << 20 }).body
-  )
+  get_large<Preview>(api, "/records/{id}/deletion")
 }
 
 // Gives each record in the trash hundreds of problems, and then takes them away again.
 fn check_refused_restore(api: web.Client, entry: Str) {
   needed = `{"from":"node","to":"node","on_delete":"block","min_targets":1}`
-  put_type(api, required_count: 100 - field_count)
+  put_node_type(api, required_count: 100 - field_count)
   for n in 0..200 { put_link(api, "needed{n}", needed) }
+  expect_refusal(api, "POST", "/trash/{entry}/restore", "409 cannot_restore")
 
-  :response(refusal) =
-    api.send("/trash/{entry}/restore", web.Request { method: "POST" }) else panic("no reply")
-  if not refusal.body.contains("cannot_restore") { panic("a refused restore didn't say why") }
-
-  put_type(api, required_count: 0)
-  for n in 0..200 {
-    _ = api.request("/links/needed{n}", web.Request { method: "DELETE" })
-  }
+  put_node_type(api, required_count: 0)
+  for n in 0..200 { _ = delete(api, "/links/needed{n}") }
 }
 
 fn main() {
@@ -84,36 +73,29 @@ fn main() {
   api = log_in()
   define(api)
 
-  root = api.post_json<Saved>("/types/node/records", `{}`).id
+  root = add_record(api, "node")
   ids = tasks.map_index(chain_count, chain => add_chain(api, chain, root)).flat_map(chain => chain)
   set_targets(api, root, "parent", ids.last_items(1))  // This closes a circle.
 
   // About as many targets as fit in a request. They take the group over its limit.
-  watcher = api.post_json<Saved>("/types/node/records", `{}`).id
+  watcher = add_record(api, "node")
   set_targets(api, watcher, "watches", ids[..7_400])
-  :response(refusal) =
-    api.send("/records/{root}", web.Request { method: "DELETE" }) else panic("no reply")
-  if not refusal.body.contains("too_large") { panic("a group over the limit wasn't refused") }
+  expect_refusal(api, "DELETE", "/records/{root}", "422 too_large")
   set_targets(api, watcher, "watches", [])
 
   before = preview(api, root)
   if before.deleted.size != 25_000 { panic("the preview has the wrong records") }
-  deleted = api.request("/records/{root}?fingerprint={before.fingerprint}", web.Request {
-    method: "DELETE",
-  })
-
-  _ = exec.stop(server, :kill, 0s)
-  server = start()
-  entry = json.decode<Saved>(deleted.body).id
+  entry = trash(api, "/records/{root}?fingerprint={before.fingerprint}")
+  kill_and_restart(edit server)
 
   // The stricter definitions would be refused while this record is live.
-  _ = api.request("/records/{watcher}", web.Request { method: "DELETE" })
+  _ = trash(api, "/records/{watcher}")
   check_refused_restore(api, entry)
   for n in 0..unused_link_count {
     put_link(api, "unused{n}", `{"from":"node","to":"node","on_delete":"clear","max_targets":1}`)
   }
 
-  _ = api.post("/trash/{entry}/restore", :empty)
+  restore(api, entry)
   if preview(api, root) != before { panic("the group didn't come back as it was") }
 
   // On Windows, :term is a kill.

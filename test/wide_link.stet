@@ -1,39 +1,28 @@
 // A link can come to have far more targets than fit in a request, by edits that add them or by
 // restores. It has to be possible to take one off, and to empty it.
-import exec
 import json { Json }
-import tasks
 import web
-import ./built { Saved, edit_targets, log_in, put_link, set_targets, start }
+import ./built {
+  add_record, add_records, add_targets, edit_targets, get_large, kill, log_in, pointing_at,
+  put_link, put_type, restore, set_targets, start, trash,
+}
 
 const group_count = 9
 const group_size = 7_000
-const client_count = 50
-
-// Returns the ids of new records that cascade from `root`.
-fn add_group(api: web.Client, root: Str, size: Size) -> List<Text> {
-  body = json.object().object("links", json.object().put("parent", ["{root}"])).finish()
-  batches = tasks.map_index(client_count, _ => {
-    List.filled_by(size / client_count, _ => api.post_json<Saved>("/types/node/records", body).id)
-  })
-
-  batches.flat_map(ids => ids)
-}
 
 data Shown is Json { links: Map<Text, List<Text>> }
 
 fn watched(api: web.Client, id: Str) -> List<Text> {
-  reply = api.request("/records/{id}", web.Request { max_body: 100 << 20 })
-  json.decode<Shown>(reply.body).links.get("watches") else []
+  get_large<Shown>(api, "/records/{id}").links.get("watches") else []
 }
 
 fn check_removing_one(api: web.Client) {
-  watcher = api.post_json<Saved>("/types/node/records", `{}`).id
-  first = List.filled_by(2, _ => api.post_json<Saved>("/types/node/records", `{}`).id)
+  watcher = add_record(api, "node")
+  first = List.filled_by(2, _ => add_record(api, "node"))
   set_targets(api, watcher, "watches", first)
 
-  more = add_group(api, watcher, 10_000).sorted()
-  for half in more.chunks(5_000) { edit_targets(api, watcher, "add_links", "watches", half) }
+  more = add_records(api, "node", 10_000, _ => pointing_at("parent", watcher)).sorted()
+  add_targets(api, watcher, "watches", more)
   if watched(api, watcher).size != 10_002 { panic("the targets weren't added") }
 
   edit_targets(api, watcher, "remove_links", "watches", first[1..])
@@ -41,14 +30,15 @@ fn check_removing_one(api: web.Client) {
 }
 
 fn check_emptying(api: web.Client) {
-  watcher = api.post_json<Saved>("/types/node/records", `{}`).id
+  watcher = add_record(api, "node")
   entries = List.filled_by(group_count, _ => {
-    root = api.post_json<Saved>("/types/node/records", `{}`).id
-    set_targets(api, watcher, "watches", add_group(api, root, group_size))
-    json.decode<Saved>(api.request("/records/{root}", web.Request { method: "DELETE" }).body).id
+    root = add_record(api, "node")
+    group = add_records(api, "node", group_size, _ => pointing_at("parent", root))
+    set_targets(api, watcher, "watches", group)
+    trash(api, "/records/{root}")
   })
 
-  for entry in entries { _ = api.post("/trash/{entry}/restore", :empty) }
+  for entry in entries { restore(api, entry) }
   if watched(api, watcher).size != group_count * group_size { panic("links weren't restored") }
 
   set_targets(api, watcher, "watches", [])
@@ -58,11 +48,11 @@ fn check_emptying(api: web.Client) {
 fn main() {
   server = start()
   api = log_in()
-  _ = api.request("/types/node", web.Request { method: "PUT", body: :json(`{"fields":{}}`) })
+  put_type(api, "node")
   put_link(api, "parent", `{"from":"node","to":"node","on_delete":"cascade"}`)
   put_link(api, "watches", `{"from":"node","to":"node","on_delete":"clear"}`)
 
   check_removing_one(api)
   check_emptying(api)
-  _ = exec.stop(server, :kill, 0s)
+  kill(server)
 }

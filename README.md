@@ -1,16 +1,34 @@
 # Linked records with undo
 
-An HTTP service for custom record types whose links block, cascade or clear on deletion. Editors
-preview a deletion, see the chain of reasons for each affected record, send the whole group to the
-trash, and restore it exactly. A deletion can also hand the links to its record to another one.
+This is an HTTP service in which a small company keeps records that refer to each other, such as
+customers, projects and invoices. It's built to make deleting safe. An editor can see all that a
+deletion would affect and why, send it to the trash, and later restore it exactly.
+
+An administrator defines the *types* of record, with their fields, and the *links* between them. A
+link points from one record, its *source*, at another, its *target*. When a project names its
+customer, the project is the source and the customer is the target. Each link says what happens when
+its target is deleted:
+
+- `block` refuses the deletion.
+- `cascade` deletes the source too.
+- `clear` keeps the source, and takes the link off it.
+
+The record that an editor chooses, with all that cascades from it, is a *group*. A group goes to the
+trash as one *entry*, and comes back whole or not at all. A record that isn't deleted is *live*. An
+editor can also make a *handover*, which deletes just the chosen record, and has the links that
+pointed at it point at another record, its *heir*. Any other deletion is *plain*.
 
 ## Running it
+
+Build the server and start it. The first start adds the administrator.
 
     stet build
     ADMIN_NAME=admin ADMIN_PASSWORD='a long password' tmp/main
 
 It listens on `HOST` and `PORT` (127.0.0.1:8080), and keeps its data in the folder `DATA` (data/).
-The administrator is added at the first start. Then, in another shell:
+
+Run this in another shell. It defines customers and projects, and adds the customer Acme with its
+project Roof. Then it previews Acme's deletion, carries it out and undoes it.
 
 ```sh
 field() { python3 -c "import json, sys; print(json.load(sys.stdin)['$1'])"; }
@@ -30,13 +48,45 @@ entry=$(api DELETE "/records/$acme?fingerprint=$fingerprint" | field id)
 api POST /trash/$entry/restore
 ```
 
-**To replace an administrator,** restart with a new `ADMIN_NAME` and `ADMIN_PASSWORD`, which adds
-another. Log in as them, find the old one in `GET /members`, and remove them by `DELETE /members/:id`.
-Their password and tokens stop working at once. Editors whom they added stay, so look through those
-too. An administrator may remove one who was added before them, and gets 403 `outranked` for themselves
-or a later one. `ADMIN_PASSWORD` counts only when its name is new, which means that no member has it
-and no earlier start has used it. So a restart never changes a password, for which there's
-`POST /password`, nor brings back an administrator who was removed.
+The preview says that Roof would go too, because its link `client` points at Acme. Here it's laid
+out on several lines, with the ids and the fingerprint cut short:
+
+```json
+{
+  "can_delete": true,
+  "fingerprint": "9c1e…",
+  "deleted": [
+    {"id": "…a1", "type": "customer", "label": "Acme", "chain": [], "chain_is_cut": false},
+    {"id": "…b2", "type": "project", "label": "Roof",
+     "chain": [{"source": "…b2", "link": "client", "target": "…a1"}], "chain_is_cut": false}
+  ],
+  "cleared": [], "moved": [], "blockers": [], "problems": []
+}
+```
+
+The *fingerprint* stands for what the preview showed. A deletion that's sent with it is refused if
+it would now do something else.
+
+## What you can rely on
+
+The service is written in Stet, whose compiler proves these things about its code:
+
+- No live record points at a missing one, even when links form circles, and live records always fit
+  their definitions.
+- A deletion does just what a preview at that moment would show.
+- Nothing that's deleted is lost until an administrator purges it from the trash.
+- A restore brings back the whole group and its links, or changes nothing.
+- Only an administrator adds, removes or changes a type, a field or a link's definition.
+
+The proofs are about the data in memory. That a change is saved whole through a crash is only
+tested. So are reading requests and writing replies, logging in, fingerprints, the limits on size,
+and what happens when many people work at once. [The proofs in full](#the-proofs-in-full) has the
+exact terms.
+
+To run the proofs and then the tests, which takes about 20 minutes:
+
+    stet prove --thorough
+    stet test --thorough --scripts
 
 ## Routes
 
@@ -56,89 +106,122 @@ and no earlier start has used it. So a restart never changes a password, for whi
 | `DELETE /records/:id` | editor | Sends the group to the trash. With `?fingerprint=`, only if that preview still holds. With `?hand_to=`, it's a handover |
 | `GET /trash`, `GET /trash/:id` | editor | The deletions, newest first, or one with its records and reasons |
 | `POST /trash/:id/restore` | editor | Brings back the group and its cleared and moved links, or says why it can't |
-| `DELETE /trash/:id` | admin | Purges it for good |
+| `DELETE /trash/:id` | admin | Purges an entry, so that it can never be restored |
 
 The administrator is an editor too. A list of records, links or deletions takes `limit`, and `from`,
 which is the last page's `next`. A write that repeats an `idempotency-key` header is done only once.
 
-**Stray input** gets 400 `stray_input`, and changes nothing. That's a name in the query that the route
-doesn't take, a body on a write that takes none, or `If-Match`, `If-None-Match` or
-`If-Unmodified-Since` on any write, whatever its value. It comes after 401 and 403, and before 404. Only
-the health check, logging in and logging out ignore it.
+## Types and links
 
-**A field** has a `kind` (`text`, `number`, `boolean` or `date`), and may be `required` or `unique`.
+A field has a `kind` (`text`, `number`, `boolean` or `date`), and may be `required` or `unique`.
 
-**A rename** takes `{"to": "new_name"}`. The field keeps its kind, its rules and its place, and each
-record of that type has its value under the new name. That includes those in the trash, which come back
-with it. The old name is then free. A name that another field of the type has gets 409 `name_taken`,
-and the field's own name gets 200 and changes nothing.
+A link's definition names the type of its sources in `from`, and the type of its targets in `to`,
+which may be the same. Its `on_delete` is `block`, `cascade` or `clear`. `min_targets` and
+`max_targets` limit how many targets each source has, and `max_sources` limits how many sources each
+target has.
 
-**A link** points `from` sources of one type `to` targets of another, or of the same. `min_targets`
-and `max_targets` limit each source, and `max_sources` limits each target. When a target is deleted,
-`on_delete` says whether its sources `block` that, are deleted too (`cascade`) or lose the link
-(`clear`).
+A rename takes `{"to": "new_name"}`. The field keeps its kind, its rules and its place, and each
+record of that type has its value under the new name. That includes those in the trash, which come
+back with it. The old name is then free. A name that another field of the type has gets 409
+`name_taken`, and the field's own name gets 200 and changes nothing.
 
-**An edit** empties a field whose value is `null`. A list of ids in `links` replaces that link's
+## Editing records
+
+An edit empties a field whose value is `null`. A list of ids in `links` replaces that link's
 targets. `add_links` and `remove_links` have the same shape, and change just the ids that they name,
-as in `{"add_links": {"team": ["…"]}}`. Adding a target that's there, or removing one that isn't, does
-nothing. Only the end result is judged, so one edit can swap the only target of a required link.
-Naming a link both in `links` and in one of the others, or both adding and removing one id on one
-link, gets 400 `conflicting_edit`.
+as in `{"add_links": {"team": ["…"]}}`. Adding a target that's there, or removing one that isn't,
+does nothing. Only the end result is judged, so one edit can swap the only target of a required
+link. Naming a link both in `links` and in one of the others, or both adding and removing one id on
+one link, gets 400 `conflicting_edit`. No edit touches the trash.
 
-**A preview** has `can_delete`, a `fingerprint`, and the lists `deleted`, `cleared`, `moved`,
-`blockers` and `problems`. Each entry of the first four has a record's `id`, `type` and `label`, and
-the `chain` of links from it to the record that was chosen. After 8 links `chain_is_cut` is true, and
-the chain goes on in its last target's entry. `moved` and `problems` are empty for a plain deletion.
+## Previews
 
-**A handover** is a deletion with `?hand_to=ID`, which names the heir: another live record of the same
+A preview has `can_delete`, a `fingerprint`, and the lists `deleted`, `cleared`, `moved`, `blockers`
+and `problems`. Each item of the first four has a record's `id`, `type` and `label`, and the `chain`
+of links from it to the record that was chosen. After 8 links `chain_is_cut` is true, and the chain
+goes on in its last target's item. `moved` and `problems` are empty unless it's a handover.
+
+## Handovers
+
+A handover is a deletion with `?hand_to=ID`, which names the heir: another live record of the same
 type. Only the chosen record goes to the trash, with its values and its own links. Each link to it
 from a third record moves to the heir, whatever its `on_delete`, and `had_heir` says whether that
-source had the heir there already. A link from the heir is cleared if it's set to clear, and otherwise
-blocks. The end result has to fit the definitions. The refusals, in order, are 404, 422
+source had the heir there already. A link from the heir is cleared if it's set to clear, and
+otherwise blocks. The end result has to fit the definitions. The refusals, in order, are 404, 422
 `invalid_heir`, 422 `too_large`, 409 `blocked`, 409 `cannot_hand_over` and 409 `stale_preview`. A
 preview gets only the first three, and lists in `problems` what `cannot_hand_over` would.
 
 Its restore puts the moved links back, and removes those that the handover added to the heir, who
-keeps every other. While the heir is in the trash, the restore is refused, and the heir's entry can't
-be purged. Purging a handover leaves the heir's links as they are.
+keeps every other. While the heir is in the trash, the restore is refused, and the heir's entry
+can't be purged. Purging a handover leaves the heir's links as they are.
 
-A restore gets 409 `cannot_restore` if it would remove a link that a later handover, still in the
-trash, found there. That's one that moved the same source's same link to the same heir, with `had_heir`
-true. Each such link is a problem `needed_by_handover`, with its source in `record`, the `link`, the
-heir in `other`, and the newest such entry in `trash_entry`. The way through is to restore that entry
-first, or else to purge it or to take the heir off that link. Nothing else protects a link. If it's
-already gone, or the later entries were purged, the restore goes ahead. A link that an editor removed
-and made again goes with the restore too, unless a later handover found it.
+Where a source had the heir already, the handover *reuses* that link and doesn't add it. A restore
+gets 409 `cannot_restore` if it would remove a link that a later handover, still in the trash,
+reused. Each such link is a problem `needed_by_handover`, with its source in `record`, the `link`,
+the heir in `other`, and the newest such entry in `trash_entry`. The way through is to restore that
+entry first, or else to purge it or to take the heir off that link. Nothing else protects a link. If
+it's already gone, or the later entries were purged, the restore goes ahead. A link that an editor
+removed and made again goes with the restore too, unless a later handover reused it.
 
-**An entry in the trash** says who made the deletion, by the member's id in `deleted_by` and their name
-in `deleted_by_name`. It has a `deleted_count`, a `cleared_count` and a `moved_count`, and the heir's
-id in `handed_to`, which is null for a plain deletion. `GET /trash/:id` also lists the `moved` links,
-each with its old target and `had_heir`.
+## The trash
 
-**A refusal** has an `error` and a `message`. One about records also lists up to 100 `problems`, such
-as `{"problem": "value_taken", "record": "…", "field": "name", "other": "…"}`. src/problems.stet has
+An entry in the trash says who made the deletion, by the member's id in `deleted_by` and their name
+in `deleted_by_name`. It has a `deleted_count`, a `cleared_count` and a `moved_count`, and the
+heir's id in `handed_to`, which is null for a plain deletion. `GET /trash/:id` also lists the
+`moved` links, each with its old target and `had_heir`.
+
+An entry can't be purged while an older one needs its records, for a link or as its heir, so purge
+the oldest first.
+
+A purge doesn't erase at once. The record's values stay for up to a day in the data folder, and in
+the reply to a request that repeats an `idempotency-key`, such as the one that created the record.
+
+## Refusals
+
+A refusal has an `error` and a `message`. One about records also lists up to 100 `problems`, such as
+`{"problem": "value_taken", "record": "…", "field": "name", "other": "…"}`. src/problems.stet has
 them all.
 
-**Limits.** A type has up to 100 fields, a text 10,000 bytes and a request 256 KiB. A number is exact,
-with up to 4 decimal places and a size of up to about 900 trillion. One deletion may affect 50,000
-records and links, and 25 MB of values, each of which counts as 100 bytes plus its text. Restoring
-that much takes 5 to 20 seconds, while other writes wait. A moved link counts once. The largest
-handover takes about 8 seconds, as does its restore, and its preview takes 4. All the data has to fit
-in half of the memory, and the largest group needs about 500 MB more.
+*Stray input* gets 400 `stray_input`, and changes nothing. That's a name in the query that the route
+doesn't take, a body on a write that takes none, or `If-Match`, `If-None-Match` or
+`If-Unmodified-Since` on any write, whatever its value. It comes after 401 and 403, and before 404.
+Only the health check, logging in and logging out ignore it.
+
+## Limits and times
+
+The times here were measured on one machine, and yours may be slower. On a busy one, a restore has
+taken 36 seconds.
+
+A type has up to 100 fields, a text 10,000 bytes and a request 256 KiB. A number is exact, with up
+to 4 decimal places and a size of up to about 900 trillion. One deletion may affect 50,000 records
+and links, and 25 MB of values, each of which counts as 100 bytes plus its text. Restoring that much
+takes 5 to 20 seconds, while other writes wait. A moved link counts once. The largest handover takes
+about 8 seconds, as does its restore, and its preview takes 4. All the data has to fit in half of
+the memory, and the largest group needs about 500 MB more.
 
 One rename may rewrite 150,000 records and links, and 75 MB of values, counted in the same way. A
-larger one gets 422 `too_large`. It rewrites each live record that has a value in the field, with all
-of its values but not its links. It also rewrites the whole of each entry in the trash that has such a
-record, links and other types included, so purging those makes room. A rename of 50,000 records with
-five short values takes 3 to 7 seconds, while other writes wait. The slowest that we found, at both
-limits and with every field unique, takes about 50 seconds and 500 MB.
+larger one gets 422 `too_large`. It rewrites each live record that has a value in the field, with
+all of its values but not its links. It also rewrites the whole of each entry in the trash that has
+such a record, links and other types included, so purging those makes room. A rename of 50,000
+records with five short values takes 3 to 7 seconds, while other writes wait. The slowest that we
+found, at both limits and with every field unique, takes about 50 seconds and 500 MB.
 
-**Waiting.** A large write runs alone. Other writes, logins and logouts wait for it, and are done
-afterward, while reads go on. Each can wait 2 minutes, and then has 2 more for its own work. One that
-can't get its turn in that time gets 503 `unavailable`, and changes nothing. A write is large if it
-may touch over 500 records and links, or 250 KB of values. Smaller ones are saved together.
+A large write runs alone. Other writes, logins and logouts wait for it, and are done afterward,
+while reads go on. Each can wait 2 minutes, and then has 2 more for its own work. One that can't get
+its turn in that time gets 503 `unavailable`, and changes nothing. A write is large if it may touch
+over 500 records and links, or 250 KB of values. Smaller ones are saved together.
 
-## What's proved
+## Replacing an administrator
+
+Restart the server with a new `ADMIN_NAME` and `ADMIN_PASSWORD`, which adds another. Log in as them,
+find the old one in `GET /members`, and remove them by `DELETE /members/:id`. Their password and
+tokens stop working at once. Editors whom they added stay, so look through those too. An
+administrator may remove one who was added before them, and gets 403 `outranked` for themselves or a
+later one. `ADMIN_PASSWORD` counts only when its name is new, which means that no member has it and
+no earlier start has used it. So a restart never changes a password, for which there's `POST
+/password`, nor brings back an administrator who was removed.
+
+## The proofs in full
 
 The proofs leave out four things:
 
@@ -168,7 +251,7 @@ The proofs leave out four things:
   has the same kind and each link the same two types. A restore may still have to wait for another
   entry's restore, a unique value, room on a link or a looser definition. That entries never wait for
   each other in a circle isn't proved.
-- **A restore never removes a link that a later handover in the trash found there.** "Later" goes by
+- **A restore never removes a link that a later handover in the trash reused.** "Later" goes by
   the entries' ids. That the store gives those out in order is only tested.
 - **Only an administrator changes definitions or purges the trash.** The proof leaves out a change to
   just the order of a type's fields.
@@ -196,7 +279,7 @@ The proofs leave out four things:
   the chosen record.
 - **A restore puts back all of its records and links, or changes nothing.** It removes the links that
   its handover added to the heir, even one that an editor has since made again. It touches nothing
-  else. It's refused only if there's no such entry, its heir isn't live, a later handover found one of
+  else. It's refused only if there's no such entry, its heir isn't live, a later handover reused one of
   the links that it would remove, or putting it back would leave a record or a link that doesn't fit.
 - **A deletion or a handover can be undone straight away.** If nothing has changed since, its restore
   isn't refused, and leaves every record and link as it was before. The proof takes it that a new
@@ -241,5 +324,9 @@ problem exactly when there is one. The rest of these checks is only tested.
 - A rename of 50,000 records that are at the limit on values, which test/rename.stet makes on the built
   server.
 
-To read the code, start with src/state.stet, src/deletion.stet, src/handover.stet and src/trash.stet.
-The routes are in src/api/, and src/validity.stet says what it means for records to fit.
+## Reading the code
+
+Start with src/state.stet, which has the tables and the rules that every change has to pass. Then read
+src/deletion.stet, src/handover.stet and src/trash.stet. The routes are in src/api/, and
+src/validity.stet says what it means for records to fit. NOTES.md lists the rules that must always
+hold, and AGENTS.md says where a change goes.

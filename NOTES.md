@@ -5,9 +5,9 @@ None.
 
 ## Rules that must always hold
 1. No live record points at a missing one, even when links form circles.
-2. If nothing has changed in between, a deletion does exactly what its preview showed, or changes
-   nothing. A handover deletes only the chosen record, and every other record but the heir that
-   pointed at it then points at the heir, by the same link.
+2. If nothing has changed in between, a deletion or a handover does exactly what its preview showed.
+   A handover deletes only the chosen record, and every other record but the heir that pointed at it
+   then points at the heir, by the same link. Or else nothing changes.
 3. A plain deletion takes only what a chain of cascading links leads to, and never gets past a
    blocking link. No deletion empties a link that isn't set to clear.
 4. A restore brings back the whole group and its cleared and moved links exactly, or changes nothing,
@@ -85,5 +85,5 @@ None.
   isn't one of that list's gives the first page.
 - Writes that waited together aren't always done in the order that they came.
 - A query that can't be read gets 400, as when `hand_to` is sent twice or isn't UTF-8.
-- The 404 or 405 for a missing route, and the 413 for a body over the limit, come ahead of
-  `stray_input`.
+- A path or a method that has no route gets 404 or 405, and never `stray_input`. On a write that takes
+  no body, one that's over the limit gets 413.
